@@ -5,14 +5,29 @@ import tasks
 import server/listener
 import server/mailbox
 import ./owner { Owner }
-import ./schedule { Rate, Schedule }
+import ./schedule { Factor, Patience, Rate, Schedule, Settings, Threshold }
 import ./talk
 
-// Gives training workers one learning rate for each step, and cuts it when the loss stops
-// improving.
+// Gives training workers a learning rate for each step, and cuts it when the loss stops improving.
 data Options is cli.Cli {
-  listen: net.Address,  // where workers and operators connect
-  rate: Rate,           // the learning rate for step 1
+  listen: net.Address,            // where workers and operators connect
+  rate: Rate,                     // the learning rate for step 1
+  floor: Rate = 0.0,              // the lowest rate
+  factor: Factor = 0.1,           // what a cut multiplies the rate by
+  threshold: Threshold = 0.0001,  // how far below the best a loss has to be to improve on it
+  patience: Patience = 10,        // how many steps in a row without improvement bring a cut
+  cooldown: Size = 0,             // how many steps after a cut don't count against the patience
+} where floor <= rate, "--floor is above --rate"
+
+fn Options.settings(self) -> Settings {
+  Settings {
+    first_rate: @rate,
+    floor: @floor,
+    factor: @factor,
+    threshold: @threshold,
+    patience: @patience,
+    cooldown: @cooldown,
+  }
 }
 
 // The exit code is 2 for a bad option, and 1 for any other failure.
@@ -26,7 +41,7 @@ fn main() {
       port => Console.line("listening on {options.listen.line_with_port(port)}"),
       connection => talk.handle_connection(edit connection),
       talk.send_goodbye,
-      background: () => owner.serve(Schedule.new(options.rate)),
+      background: () => owner.serve(Schedule.new(options.settings())),
     )
     if not has_listened { tasks.quit(1) }
   }

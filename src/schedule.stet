@@ -1,7 +1,174 @@
-// The learning rate for each step.
+// The plateau rule, which turns each step's mean loss into the next step's rate.
 
+pub type StepNumber = Int where it >= 1
 pub type Rate = F64 where 0.0 <= it <= F64.max_value(), "must be 0 or more"
+pub type Factor = F64 where 0.0 < it < 1.0, "must be between 0 and 1"
+pub type Threshold = F64 where 0.0 <= it <= F64.max_value(), "must be 0 or more"
+pub type Patience = Size where it >= 1
 
-pub type Schedule { pub readonly rate: Rate }
+pub data Settings {
+  first_rate: Rate,
+  floor: Rate,
+  factor: Factor,
+  threshold: Threshold,
+  patience: Patience,
+  cooldown: Size,
+} where floor <= first_rate
 
-pub fn Schedule.new(rate: Rate) -> Schedule { Schedule { rate } }
+pub type Outcome =
+  | improved  // The loss is the new best.
+  | cooling   // It didn't improve, but the step was in a cooldown, so it doesn't count.
+  | stalled   // It didn't improve.
+  | cut       // It didn't improve and the patience ran out, so the next step has a lower rate.
+
+// A step that has ended. `rate` is the one that it ran with, and `loss` is its workers' mean.
+pub data Step { rate: Rate, loss: F64, worker_count: Size, outcome: Outcome }
+
+pub type Schedule {
+  pub readonly settings: Settings,
+  pub readonly history: List<Step> = [],  // Step 1 is at index 0.
+  pub readonly rate: Rate,                // for the open step
+  pub readonly best: F64? = none,         // the loss at the latest improvement
+
+  // Only the steps after this one count against the patience. It's the latest improvement or the
+  // end of the latest cooldown, whichever is later.
+  count_after: Int = 0,
+}
+  // The rate never rises, and never goes below the floor.
+  claim @settings.floor <= @rate
+  claim every step in @history { @rate <= step.rate }
+  claim every later in 0..@history.size {
+    every earlier in 0..later { @history[later].rate <= @history[earlier].rate }
+  }
+
+  // The rate only changes at a cut, and cuts are a cooldown and a patience apart.
+  claim every index, step in @history {
+    (step.outcome is :cut) == ((@history.get(index + 1)?.rate else @rate) < step.rate)
+  }
+  claim every later in 0..@history.size {
+    every earlier in 0..later {
+      if @history[earlier].outcome is :cut and @history[later].outcome is :cut {
+        later - earlier >= @settings.cooldown + @settings.patience
+      }
+    }
+  }
+
+  // `count_after` is what its comment says.
+  claim 0 <= @count_after <= @history.size + @settings.cooldown
+  claim every index, step in @history { count_resumes(@settings, index + 1, step) <= @count_after }
+  claim @count_after == 0
+    or any index, step in @history { count_resumes(@settings, index + 1, step) == @count_after }
+
+// The last step that's excused from the patience because of this one, or 0 if there's none.
+spec fn count_resumes(settings: Settings, number: Int, step: Step) -> Int {
+  match step.outcome {
+    :improved => number
+    :cut => number + settings.cooldown
+    :cooling | :stalled => 0
+  }
+}
+
+pub fn Schedule.new(settings: Settings) -> Schedule {
+  claim result.history.is_empty() and result.rate == settings.first_rate and result.best is none
+  claim result.settings == settings
+
+  Schedule { settings, rate: settings.first_rate }
+}
+
+// The step that the workers are running now.
+pub fn Schedule.open_step(self) -> StepNumber { @history.size + 1 }
+
+// Returns none for a step after the open one, whose rate isn't decided yet.
+pub fn Schedule.rate_for(self, step: StepNumber) -> Rate? {
+  claim (result is not none) == (step <= @history.size + 1)
+
+  if step == @open_step() { @rate } else { @history.get(step - 1)?.rate }
+}
+
+// Ends the open step, and decides the rate for the next.
+pub fn Schedule.end_step(edit self, loss: F64, worker_count: Size) {
+  spec settings = old @settings
+  spec number = (old @history).size + 1
+  spec has_improved = is_improvement(loss, old @best, settings.threshold)
+
+  // The patience has run out if none of the last `patience` steps improved or was in a cooldown.
+  spec is_plateau = not has_improved
+    and number >= settings.patience
+    and every index, step in old @history {
+      count_resumes(settings, index + 1, step) <= number - settings.patience
+    }
+
+  // The rate is cut on a plateau, and only then.
+  claim @rate == if is_plateau { reduced(old @rate, settings) } else { old @rate }
+  claim identical(@best, if has_improved { some(loss) } else { old @best })
+
+  // The history gains this step, and nothing in it changes.
+  claim @history.size == number and identical(@history[..number - 1], old @history)
+  claim @history.last() is some(step)
+    and identical(step, Step { rate: old @rate, loss, worker_count, outcome: step.outcome })
+    and (step.outcome is :improved) == has_improved
+    and (step.outcome is :cut) == (@rate < old @rate)
+  claim identical(@settings, settings)
+
+  outcome = @outcome_of(loss)
+  @history.push(Step { rate: @rate, loss, worker_count, outcome })
+  match outcome {
+    :improved => {
+      @best = loss
+      @count_after = max(@count_after, @history.size)
+    }
+    :cut => {
+      @rate = reduced(@rate, @settings)
+      @count_after = @history.size + @settings.cooldown
+    }
+    :cooling | :stalled => {}
+  }
+}
+
+fn Schedule.outcome_of(self, loss: F64) -> Outcome {
+  if is_improvement(loss, @best, @settings.threshold) { return :improved }
+
+  stalled_steps = @open_step() - @count_after
+  if stalled_steps <= 0 { return :cooling }
+  if stalled_steps >= @settings.patience and reduced(@rate, @settings) < @rate { return :cut }
+  :stalled
+}
+
+// A loss that's infinite or NaN comes from training that has diverged. It's never the best, since
+// no later loss could beat it.
+pub fn is_improvement(loss: F64, best: F64?, threshold: Threshold) -> Bool {
+  claim result
+    == (loss.is_finite() and if best is some(low) { loss < low and low - loss >= threshold })
+
+  if not loss.is_finite() { return false }
+  lowest = best else return true
+  loss < lowest and lowest - loss >= threshold
+}
+
+// The rate after a cut.
+pub fn reduced(rate: Rate, settings: Settings) -> Rate {
+  claim if settings.floor <= rate { settings.floor <= result <= rate }
+  claim result == max(rate * settings.factor, settings.floor)
+
+  max(rate * settings.factor, settings.floor)
+}
+
+// ## What a worker sees, in any schedule
+
+pub proof fn rate_never_rises(schedule: Schedule, earlier: StepNumber, later: StepNumber) {
+  require earlier <= later
+
+  claim if schedule.rate_for(later) is some(low) {
+    schedule.rate_for(earlier) is some(high) and schedule.settings.floor <= low <= high
+  }
+}
+
+spec fn changes_after(schedule: Schedule, step: Int) -> Bool {
+  1 <= step <= schedule.history.size and schedule.rate_for(step + 1) != schedule.rate_for(step)
+}
+
+pub proof fn cuts_are_spaced(schedule: Schedule, earlier: StepNumber, later: StepNumber) {
+  require earlier < later, changes_after(schedule, earlier), changes_after(schedule, later)
+
+  claim later - earlier >= schedule.settings.cooldown + schedule.settings.patience
+}
