@@ -1,0 +1,154 @@
+// A training run: who is live, who has reported the open step, and when that step ends.
+import ./losses { Losses }
+import ./schedule { Schedule, Settings, StepNumber }
+
+// The most workers in one step, including those that reported it and then left.
+pub const max_workers = 10_000
+
+pub type WorkerCount = Int where 1 <= it <= max_workers
+
+// `session` tells apart the connections that have asked for the same name.
+pub data Worker { name: Text, session: u64 }
+
+pub type Refusal = name_taken | too_many_workers | not_joined | future_step
+
+pub type Run {
+  pub readonly schedule: Schedule,
+
+  // Step 1 needs this many reports, or the first worker to connect would run ahead of the others.
+  pub readonly starting_workers: WorkerCount,
+
+  pub readonly live: Map<Text, u64> = Map(),   // each live worker's session, by name
+  pub readonly awaited: Set<Text> = Set(),     // the live workers that haven't reported
+  pub readonly losses: Losses = Losses.new(),  // for the open step
+}
+  claim every name: Text {
+    @awaited.has(name) == (@live.has(name) and not @losses.has(name))
+  }
+
+  // A step never stays open once it has all that it needs.
+  claim not is_complete(@schedule, @starting_workers, @live, @losses)
+
+  // A rate that has been decided never changes, whatever is reported later.
+  claim every method { keeps_rates(old @schedule, @schedule) }
+
+spec fn keeps_rates(before: Schedule, after: Schedule) -> Bool {
+  every step: StepNumber {
+    if before.rate_for(step) is some(rate) { after.rate_for(step) == rate }
+  }
+}
+
+spec fn is_complete(
+  schedule: Schedule,
+  starting_workers: Int,
+  live: Map<Text, u64>,
+  losses: Losses,
+) -> Bool {
+  losses.count() >= (if schedule.history.is_empty() { starting_workers } else { 1 })
+    and every name, _ in live { losses.has(name) }
+}
+
+// Says that `after` has ended the step with the mean of `losses` if those complete it, and that
+// otherwise it has kept them.
+spec fn settles(before: Schedule, losses: Losses, after: Run) -> Bool {
+  if is_complete(before, after.starting_workers, after.live, losses) {
+    after.schedule.history.size == before.history.size + 1
+      and after.schedule.history.last() is some(step)
+      and identical(step.loss, losses.mean())
+      and step.worker_count == losses.count()
+      and after.losses.count() == 0
+  } else {
+    identical(after.schedule, before) and identical(after.losses, losses)
+  }
+}
+
+fn with_loss(take losses: Losses, name: Str, loss: F64) -> Losses {
+  losses.add(name, loss)
+  losses
+}
+
+pub fn Run.new(settings: Settings, starting_workers: WorkerCount) -> Run {
+  Run { schedule: Schedule.new(settings), starting_workers }
+}
+
+pub fn Run.is_live(self, worker: Worker) -> Bool { @live.get(worker.name) == worker.session }
+
+// The open step then waits for this worker too, unless that name has already reported it.
+pub fn Run.join(edit self, worker: Worker) fails Refusal {
+  claim if succeeds { not (old @live).has(worker.name) and @is_live(worker) }
+  claim if fails { identical(self, old self) }
+  claim if fails {
+    @live.has(worker.name) or @awaited.size + @losses.count() >= max_workers
+  }
+
+  claim every name: Text {
+    name == worker.name or @live.get(name) == (old @live).get(name)
+  }
+
+  claim identical(@schedule, old @schedule) and identical(@losses, old @losses)
+
+  if @live.has(worker.name) { fail Refusal.name_taken }
+  if not @losses.has(worker.name) {
+    if @awaited.size + @losses.count() >= max_workers { fail Refusal.too_many_workers }
+    @awaited.add(worker.name)
+  }
+
+  @live[worker.name] = worker.session
+}
+
+// A report for a step that has ended is accepted and ignored, so that a worker that lost its
+// connection can safely send its last one again.
+pub fn Run.report(edit self, worker: Worker, step: StepNumber, loss: F64) fails Refusal {
+  claim succeeds == ((old self).is_live(worker) and step <= (old @schedule).open_step())
+  claim if succeeds and step == (old @schedule).open_step() {
+    settles(old @schedule, with_loss(old @losses, worker.name, loss), self)
+  } else {
+    identical(self, old self)
+  }
+
+  claim identical(@live, old @live)
+
+  if not @is_live(worker) { fail Refusal.not_joined }
+  if step > @schedule.open_step() { fail Refusal.future_step }
+  if step < @schedule.open_step() { return }
+
+  @losses.add(worker.name, loss)
+  @awaited.swap_remove(worker.name)
+  end_step_if_complete(edit @schedule, edit @losses, edit @awaited, @live, @starting_workers)
+}
+
+// A loss that the worker has already reported still counts.
+pub fn Run.leave(edit self, worker: Worker) {
+  claim not @is_live(worker)
+  claim if (old self).is_live(worker) {
+    not @live.has(worker.name) and settles(old @schedule, old @losses, self)
+  } else {
+    identical(self, old self)
+  }
+
+  claim every name: Text {
+    name == worker.name or @live.get(name) == (old @live).get(name)
+  }
+
+  if not @is_live(worker) { return }
+
+  @live.swap_remove(worker.name)
+  @awaited.swap_remove(worker.name)
+  end_step_if_complete(edit @schedule, edit @losses, edit @awaited, @live, @starting_workers)
+}
+
+// This takes a Run's fields, since the Run's claims don't hold until it has returned.
+fn end_step_if_complete(
+  edit schedule: Schedule,
+  edit losses: Losses,
+  edit awaited: Set<Text>,
+  live: Map<Text, u64>,
+  starting_workers: WorkerCount,
+) {
+  needed = if schedule.open_step() == 1 { starting_workers } else { 1 }
+  if not awaited.is_empty() or losses.count() < needed { return }
+
+  schedule.end_step(losses.mean(), losses.count())
+  losses = Losses.new()
+  awaited = Set.of(live.keys())
+}

@@ -1,0 +1,98 @@
+// Any step that doesn't improve halves the rate.
+const settings = Settings {
+  first_rate: 8.0,
+  floor: 0.0,
+  factor: 0.5,
+  threshold: 0.0,
+  patience: 1,
+  cooldown: 0,
+}
+
+const ann = Worker { name: "ann", session: 1 }
+const bo = Worker { name: "bo", session: 2 }
+const cy = Worker { name: "cy", session: 3 }
+
+fn run_with(workers: [Worker], starting_workers: WorkerCount = 1) -> Run {
+  var run = Run.new(settings, starting_workers)
+  for worker in workers { run.join(worker) }
+  run
+}
+
+fn Run.means(self) -> List<F64> { @schedule.history.map(step => step.loss) }
+
+test "a step ends with the mean, once every live worker has reported" {
+  var run = run_with([ann, bo])
+  run.report(ann, 1, 1.0)
+  expect run.means() == []
+  run.report(bo, 1, 3.0)
+  expect run.means() == [2.0] and run.awaited.size == 2
+}
+
+test "only step 1 waits for the starting number of workers" {
+  var run = run_with([ann], starting_workers: 2)
+  run.report(ann, 1, 1.0)
+  expect run.means() == []
+  run.join(bo)
+  run.report(bo, 1, 3.0)
+  run.leave(bo)
+  run.report(ann, 2, 5.0)
+  expect run.means() == [2.0, 5.0]
+}
+
+test "a worker that leaves isn't waited for, and what it reported still counts" {
+  var run = run_with([ann, bo, cy])
+  run.report(ann, 1, 1.0)
+  run.leave(ann)
+  run.report(bo, 1, 3.0)
+  run.leave(cy)
+  expect run.means() == [2.0]
+
+  run.leave(bo)
+  expect run.means() == [2.0]
+}
+
+test "a report that's sent again changes nothing, before or after its step ends" {
+  var run = run_with([ann, bo])
+  run.report(ann, 1, 1.0)
+  run.leave(ann)
+  run.join(ann)
+  run.report(ann, 1, 100.0)
+  run.report(bo, 1, 3.0)
+  run.report(ann, 1, 100.0)
+  expect run.means() == [2.0] and run.losses.count() == 0
+}
+
+test "a second session can't take a name, report under it or release it" {
+  var run = run_with([ann])
+  other = Worker { ..ann, session: 9 }
+  expect run.join(other) fails :name_taken
+  expect run.report(other, 1, 1.0) fails :not_joined
+  run.leave(other)
+  expect run.is_live(ann)
+}
+
+test "a report can't run ahead of the open step" {
+  var run = run_with([ann])
+  expect run.report(ann, 2, 1.0) fails :future_step
+}
+
+test "workers that reported and left count toward the limit, and may come back" {
+  var run = run_with([ann, bo])
+  run.report(bo, 1, 1.0)
+  run.leave(bo)
+  for index in 2..max_workers { run.join(Worker { name: "worker-{index}", session: 0 }) }
+  expect run.join(cy) fails :too_many_workers
+  expect run.join(bo) succeeds
+}
+
+test "the order of the reports doesn't decide a cut" {
+  workers = [ann, bo, cy]
+  reported = [0.1, 0.2, 0.3]
+  order = each([0, 1, 2], [0, 2, 1], [1, 0, 2], [1, 2, 0], [2, 0, 1], [2, 1, 0])
+
+  // If they were added as they arrived, some orders would make step 2 improve by a rounding error.
+  var run = run_with(workers)
+  for index in 0..3 { run.report(workers[index], 1, reported[index]) }
+  for index in order { run.report(workers[index], 2, reported[index]) }
+  expect run.schedule.rate_for(3) == 4.0
+}
