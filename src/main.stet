@@ -4,9 +4,10 @@ import net
 import tasks
 import server/listener
 import server/mailbox
-import ./owner { Owner }
-import ./schedule { Factor, Patience, Rate, Schedule, Settings, Threshold }
+import ./owner { Owner, Progress, StepCounter }
+import ./schedule { Factor, Patience, Rate, Settings, Threshold }
 import ./talk
+import ./training { Run, WorkerCount }
 
 // Gives training workers a learning rate for each step, and cuts it when the loss stops improving.
 data Options is cli.Cli {
@@ -17,6 +18,7 @@ data Options is cli.Cli {
   threshold: Threshold = 0.0001,  // how far below the best a loss has to be to improve on it
   patience: Patience = 10,        // how many steps in a row without improvement bring a cut
   cooldown: Size = 0,             // how many steps after a cut don't count against the patience
+  workers: WorkerCount = 1,       // how many workers have to report step 1
 } where floor <= rate, "--floor is above --rate"
 
 fn Options.settings(self) -> Settings {
@@ -33,7 +35,7 @@ fn Options.settings(self) -> Settings {
 // The exit code is 2 for a bad option, and 1 for any other failure.
 fn main() {
   options = cli.read<Options>("plateau")
-  with Owner = mailbox.new() {
+  with Owner = mailbox.new(), Progress = StepCounter {} {
     has_listened = listener.serve(
       options.listen.host,
       options.listen.port,
@@ -41,7 +43,7 @@ fn main() {
       port => Console.line("listening on {options.listen.line_with_port(port)}"),
       connection => talk.handle_connection(edit connection),
       talk.send_goodbye,
-      background: () => owner.serve(Schedule.new(options.settings())),
+      background: () => owner.serve(Run.new(options.settings(), options.workers)),
     )
     if not has_listened { tasks.quit(1) }
   }

@@ -1,20 +1,83 @@
-// The one task that owns the schedule. Connections reach it through a mailbox, and it takes their
-// requests one at a time.
+// The one task that owns the run. Connections reach it through a mailbox, and it answers their
+// requests one at a time, without ever waiting for a worker.
+import tasks
 import server/mailbox
-import ./schedule { Rate, Schedule }
+import ./schedule { Rate, StepNumber }
+import ./training { Refusal, Run, Worker }
+
+// A status names only this many of the workers that the open step is waiting for.
+const max_names_shown = 10
 
 pub shared port Owner = mailbox.Mailbox<Request, Reply>
 
-pub type Request = status
-pub type Reply = status(Status)
+pub type Request =
+  | join(Worker)
+  | report(Worker, step: StepNumber, loss: F64)
+  | leave(Worker)
+  | rate(StepNumber)
+  | status
 
-pub data Status { rate: Rate }
+pub type Reply = done | rate(StepNumber, Rate) | status(Status) | refused(Refusal)
+
+pub data Status {
+  step: StepNumber,
+  rate: Rate,
+  best: F64?,
+  live_count: Size,
+  report_count: Size,
+  awaited: List<Text>,
+}
+
+// The owner publishes its progress here, so that a connection can wait for a step to end while it
+// also watches its socket.
+pub shared port Progress = StepCounter { ended_steps, publish }
+pub const step_ended = tasks.Notify.new()
+
+pub data StepCounter { count: Size = 0 }
+
+fn StepCounter.ended_steps(self) -> Size { @count }
+
+fn StepCounter.publish(edit self, count: Size) {
+  if count == @count { return }
+  @count = count
+  step_ended.wake_all()
+}
 
 // Answers requests until the task is canceled.
-pub fn serve(schedule: Schedule) { mailbox.serve(Owner, request => answer(schedule, request)) }
+pub fn serve(take run: Run) {
+  mailbox.serve(Owner, request => {
+    reply = answer(edit run, request) catch refusal { Reply.refused(refusal) }
+    Progress.publish(run.schedule.history.size)
+    reply
+  })
+}
 
-fn answer(schedule: Schedule, request: Request) -> Reply {
+fn answer(edit run: Run, request: Request) -> Reply fails Refusal {
   match request {
-    :status => :status(Status { rate: schedule.rate })
+    :join(worker) => {
+      run.join(worker)
+      :rate(run.schedule.open_step(), run.schedule.rate)
+    }
+    :report(worker, step, loss) => {
+      run.report(worker, step, loss)
+      :done
+    }
+    :leave(worker) => {
+      run.leave(worker)
+      :done
+    }
+    :rate(step) => :rate(step, run.schedule.rate_for(step) else fail Refusal.future_step)
+    :status => :status(status_of(run))
+  }
+}
+
+fn status_of(run: Run) -> Status {
+  Status {
+    step: run.schedule.open_step(),
+    rate: run.schedule.rate,
+    best: run.schedule.best,
+    live_count: run.live.size,
+    report_count: run.losses.count(),
+    awaited: copy run.awaited.keys().sorted().first_items(max_names_shown),
   }
 }

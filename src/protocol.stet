@@ -1,19 +1,46 @@
 // The lines that clients send, and those that they get back.
-import ./owner { Reply }
+import ./owner { Reply, Status }
+import ./schedule { StepNumber }
 
 pub const max_line_size = 1024
+const max_name_size = 128
 
-pub type Command = status
+pub type Command = join(name: Text) | report(step: StepNumber, loss: F64) | status
 
 pub fn parse(line: [u8]) -> Command? {
   match (try line.utf8()).words().list() {
+    ["join", name] if is_name(name) => :join(name)
+    ["report", step, loss] => :report(try parse_step(step), try parse_loss(loss))
     ["status"] => :status
     else => none
   }
 }
 
+// Operators see names, so one can't hold anything that a terminal would act on.
+fn is_name(word: Str) -> Bool {
+  word.size <= max_name_size and word.bytes.all(byte => byte is '!'..='~')
+}
+
+fn parse_step(word: Str) -> StepNumber? { StepNumber.of(try word.parse_digits(10)) }
+
+// Training that diverges gives losses that aren't finite, and its workers still need their rates.
+fn parse_loss(word: Str) -> F64? { word.to_float() else word.bytes.to_inf_or_nan() }
+
 pub fn format(reply: Reply) -> Text {
   match reply {
-    :status(status) => "status rate {status.rate}\n"
+    :done => ""
+    :rate(step, rate) => "rate {step} {rate}\n"
+    :status(status) => format_status(status)
+    :refused(refusal) => format_error(refusal.name)
   }
+}
+
+pub fn format_error(word: Str) -> Text { "error {word}\n" }
+
+fn format_status(status: Status) -> Text {
+  best = if status.best is some(loss) { "{loss}" } else { "none" }
+  var line = "status step {status.step} rate {status.rate} best {best}"
+  line.add(" live {status.live_count} reported {status.report_count}")
+  if not status.awaited.is_empty() { line.add(" awaiting {status.awaited.join(" ")}") }
+  line + "\n"
 }

@@ -3,8 +3,10 @@ import net
 import tasks
 import server/listener { Connection, EndReason }
 import server/mailbox
-import ./owner { Owner, Reply, Request }
-import ./protocol
+import ./owner { Owner, Progress, Reply, Request }
+import ./protocol { Command }
+import ./schedule { StepNumber }
+import ./training { Worker }
 
 pub const options: listener.Options = listener.Options {
   shutdown_timeout: 4s,
@@ -12,22 +14,69 @@ pub const options: listener.Options = listener.Options {
   files_per_connection: 0,
 }
 
+// However the connection ends, even in a panic, its Member is dropped, and the worker leaves.
+unique type Member { worker: Worker } cleanup leave(worker)
+
+fn leave(worker: Worker) {
+  // If this fails, the server is stopping, and nobody is left to hold up.
+  _ = ask(:leave(worker)) catch _ { return }
+}
+
+// The client is told why, and its connection is closed. A worker that has gone wrong then doesn't
+// hold up the others, and a client of some other protocol gets no further.
+type Rejection { word: Text }
+
 pub fn handle_connection(edit connection: Connection) {
+  serve_commands(edit connection) catch Rejection(rejection) {
+    connection.send(protocol.format_error(rejection.word))
+  }
+}
+
+fn serve_commands(edit connection: Connection) {
+  var member: Member? = none
   loop {
     connection.mark_idle()  // A shutdown doesn't wait for a connection that is between requests.
     line = connection.read_line(protocol.max_line_size)
+    match protocol.parse(line) else fail Rejection { word: "bad_command" } {
+      :join(name) => {
+        if member is not none { fail Rejection { word: "already_joined" } }
 
-    // A bad line closes the connection, since the client may be speaking some other protocol.
-    command = protocol.parse(line) else return connection.send("error bad_command\n")
-    match command {
-      :status => connection.send(protocol.format(ask(:status)))
+        // The Member comes first, since this task could be stopped just after the owner has acted.
+        worker = Worker { name, session: new_session() }
+        member = Member { worker }
+        relay(edit connection, :join(worker))
+      }
+      :report(step, loss) => {
+        worker = member?.worker else fail Rejection { word: "not_joined" }
+        relay(edit connection, :report(worker, step, loss))
+        wait_for_end(edit connection, step)
+        relay(edit connection, :rate(step + 1))
+      }
+      :status => relay(edit connection, :status)
     }
   }
+}
+
+fn new_session() -> u64 { Random.bytes(8).le64(0) else panic("there are 8 bytes") }
+
+// Sends the client the owner's reply to a request.
+fn relay(edit connection: Connection, take request: Request) {
+  reply = ask(request)
+  if reply is :refused(refusal) { fail Rejection { word: refusal.name } }
+  connection.send(protocol.format(reply))
 }
 
 // The owner outlasts every connection, so a call only fails if this one is canceled by a shutdown.
 fn ask(take request: Request) -> Reply {
   mailbox.call(Owner, request) catch _ { fail EndReason.draining }
+}
+
+fn wait_for_end(edit connection: Connection, step: StepNumber) {
+  connection.flush()
+  while Progress.ended_steps() < step {
+    waited = connection.wait_for(owner.step_ended, forever, () => Progress.ended_steps() >= step)
+    if waited is :peer_closed { fail EndReason.closed }
+  }
 }
 
 // The listener calls this whenever a connection ends, unless handle_connection returned normally.
@@ -40,5 +89,5 @@ pub fn send_goodbye(socket: net.Conn, reason: EndReason) {
     :stopped(_) | :closed | :aborted => return
   }
 
-  _ = Net.write(socket, "error {word}\n")
+  _ = Net.write(socket, protocol.format_error(word))
 }
