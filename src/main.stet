@@ -9,6 +9,8 @@ import ./schedule { Factor, Patience, Rate, Settings, Threshold }
 import ./talk
 import ./training { Run, WorkerCount }
 
+type Timeout = Duration where it > 0s, "must be more than 0"
+
 // Gives training workers a learning rate for each step, and cuts it when the loss stops improving.
 data Options is cli.Cli {
   listen: net.Address,            // where workers and operators connect
@@ -19,6 +21,7 @@ data Options is cli.Cli {
   patience: Patience = 10,        // how many steps in a row without improvement bring a cut
   cooldown: Size = 0,             // how many steps after a cut don't count against the patience
   workers: WorkerCount = 1,       // how many workers have to report step 1
+  timeout: Timeout = 10m,         // how long a worker may be silent before it's dropped
 } where floor <= rate, "--floor is above --rate"
 
 fn Options.settings(self) -> Settings {
@@ -41,7 +44,7 @@ fn main() {
       options.listen.port,
       talk.options,
       port => Console.line("listening on {options.listen.line_with_port(port)}"),
-      connection => talk.handle_connection(edit connection),
+      connection => talk.handle_connection(edit connection, options.timeout),
       talk.send_goodbye,
       background: () => owner.serve(Run.new(options.settings(), options.workers)),
     )

@@ -1,6 +1,6 @@
 // These tests run the real main on a simulated network and clock, so a wait takes no time and a
 // race can be repeated.
-import server/scenarios { checkpoint, close, send_sigterm, write_bytes }
+import server/scenarios { checkpoint, close, send_sigterm, start, wait, write_bytes }
 
 // Starts the server with a rate of 1 and these other options, and runs `scenario` against it.
 fn with_server(options: Str, scenario: fn()) {
@@ -111,12 +111,41 @@ test "a bad or overlong line closes the connection" with scenarios {
   })
 }
 
-test "a shutdown doesn't wait for an idle client" with scenarios {
-  with_server("", () => {
+test "a silent worker is dropped after --timeout, and one that waits for it isn't" with scenarios {
+  last_words = each("", "report 1")
+  with_server("--timeout 2m", () => {
+    join_all(["ann", "bo"])
+    expect send("ann", "report 1 2\n") == ""
+    wait(60s)
+    expect send("bo", "status\n{last_words}").starts_with("status ")  // Its time starts again.
+    wait(115s)
+    expect receive("ann") == ""
+
+    wait(10s)
+    expect receive("ann") == "rate 2 1\n"
+    expect receive("bo") == "error timed_out\n"
+  })
+}
+
+test "a shutdown tells every client at once, and gives nobody a rate" with scenarios {
+  with_server(each("", "--workers 3"), () => {
     _ = send("operator", "status\n")
+    join_all(["ann", "bo"])
+    expect send("ann", "report 1 2\n") == ""
+
     since = checkpoint()
     send_sigterm()
     expect since.exit_codes() == [0]
     expect checkpoint().at - since.at < 1000
+    for name in ["operator", "ann", "bo"] { expect receive(name) == "error stopping\n" }
+  })
+}
+
+test "after a restart, a worker can't carry on with the old run" with scenarios {
+  with_server("", () => {
+    expect send("ann", "join ann\nreport 1 2\n") == "rate 1 1\nrate 2 1\n"
+    send_sigterm()
+    start(["--listen", "127.0.0.1:8090", "--rate", "1"])
+    expect send("again", "join ann\nreport 2 2\n") == "rate 1 1\nerror future_step\n"
   })
 }

@@ -8,6 +8,9 @@ import ./protocol { Command }
 import ./schedule { StepNumber }
 import ./training { Worker }
 
+// A shutdown doesn't end a wait for a step, so each one looks for it this often.
+const shutdown_check_interval = 500ms
+
 pub const options: listener.Options = listener.Options {
   shutdown_timeout: 4s,
   limits: tasks.Limits { cpu: :per_slice(10s), memory: 1 << 20 },
@@ -26,13 +29,13 @@ fn leave(worker: Worker) {
 // hold up the others, and a client of some other protocol gets no further.
 type Rejection { word: Text }
 
-pub fn handle_connection(edit connection: Connection) {
-  serve_commands(edit connection) catch Rejection(rejection) {
+pub fn handle_connection(edit connection: Connection, worker_timeout: Duration) {
+  serve_commands(edit connection, worker_timeout) catch Rejection(rejection) {
     connection.send(protocol.format_error(rejection.word))
   }
 }
 
-fn serve_commands(edit connection: Connection) {
+fn serve_commands(edit connection: Connection, worker_timeout: Duration) {
   var member: Member? = none
   loop {
     connection.mark_idle()  // A shutdown doesn't wait for a connection that is between requests.
@@ -44,6 +47,7 @@ fn serve_commands(edit connection: Connection) {
         // The Member comes first, since this task could be stopped just after the owner has acted.
         worker = Worker { name, session: new_session() }
         member = Member { worker }
+        connection.idle_timeout = worker_timeout
         relay(edit connection, :join(worker))
       }
       :report(step, loss) => {
@@ -71,11 +75,20 @@ fn ask(take request: Request) -> Reply {
   mailbox.call(Owner, request) catch _ { fail EndReason.draining }
 }
 
+// The wait has no limit of its own, since each worker that it depends on has one.
 fn wait_for_end(edit connection: Connection, step: StepNumber) {
   connection.flush()
+  connection.mark_idle()  // Every reply so far is complete, so a shutdown can still say goodbye.
   while Progress.ended_steps() < step {
-    waited = connection.wait_for(owner.step_ended, forever, () => Progress.ended_steps() >= step)
+    waited = connection.wait_for(
+      owner.step_ended,
+      shutdown_check_interval,
+      () => Progress.ended_steps() >= step,
+    )
     if waited is :peer_closed { fail EndReason.closed }
+
+    // A shutdown drops the workers that haven't reported, so the step may have ended without them.
+    if listener.is_draining() { fail EndReason.draining }
   }
 }
 
