@@ -85,6 +85,41 @@ test "a worker that drops while it waits can rejoin and send its report again" w
   })
 }
 
+test "the history has a line for each step that has ended" with scenarios {
+  with_server("--patience 2 --cooldown 1 --factor 0.5", () => {
+    expect send("operator", "history\n") == "end\n"
+
+    join_all(["ann", "bo"])
+    _ = send("bo", "report 1 4\n")
+    _ = send("ann", "report 1 1\n")
+    close("bo")
+    _ = send("ann", "report 2 nan\nreport 3 3\nreport 4 3\n")
+    lines = [
+      "step 1 rate 1 loss 2.5 workers 2 improved\n",
+      "step 2 rate 1 loss NaN workers 1 stalled\n",
+      "step 3 rate 1 loss 3 workers 1 cut\n",
+      "step 4 rate 0.5 loss 3 workers 1 cooling\n",
+      "end\n",
+    ]
+    expect send("operator", "history\n") == lines.join("")
+    expect send("operator", "history 4\n") == lines[3..].join("")
+    expect send("operator", "history 5\nhistory 9223372036854775807\n") == "end\nend\n"
+  })
+}
+
+test "a history of several pages has each step once" with scenarios {
+  steps = 2 * owner.page_size + 1
+  with_server("", () => {
+    join_all(["ann"])
+    _ = send("ann", List.filled_by(steps, i => "report {i + 1} {-i}\n").join(""))
+
+    lines = List.filled_by(steps, i => "step {i + 1} rate 1 loss {-i} workers 1 improved\n")
+    for first in [1, 2, 3] {
+      expect send("operator", "history {first}\n") == lines[first - 1..].join("") + "end\n"
+    }
+  })
+}
+
 test "an error closes that connection, and leaves the other workers alone" with scenarios {
   (lines, replies) = each(
     ("join ann\n", "error name_taken\n"),

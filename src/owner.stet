@@ -2,11 +2,14 @@
 // requests one at a time, without ever waiting for a worker.
 import tasks
 import server/mailbox
-import ./schedule { Rate, StepNumber }
+import ./schedule { Rate, Step, StepNumber }
 import ./training { Refusal, Run, Worker }
 
 // A status names only this many of the workers that the open step is waiting for.
 const max_names_shown = 10
+
+// The history is read a page at a time, so that an operator doesn't hold up the workers.
+pub const page_size = 256
 
 pub shared port Owner = mailbox.Mailbox<Request, Reply>
 
@@ -16,8 +19,14 @@ pub type Request =
   | leave(Worker)
   | rate(StepNumber)
   | status
+  | history(first: StepNumber, last: StepNumber)
 
-pub type Reply = done | rate(StepNumber, Rate) | status(Status) | refused(Refusal)
+pub type Reply =
+  | done
+  | rate(StepNumber, Rate)
+  | status(Status)
+  | history(first: StepNumber, steps: List<Step>)
+  | refused(Refusal)
 
 pub data Status {
   step: StepNumber,
@@ -68,6 +77,7 @@ fn answer(edit run: Run, request: Request) -> Reply fails Refusal {
     }
     :rate(step) => :rate(step, run.schedule.rate_for(step) else fail Refusal.future_step)
     :status => :status(status_of(run))
+    :history(first, last) => :history(first, page_of(run.schedule.history, first, last))
   }
 }
 
@@ -80,4 +90,11 @@ fn status_of(run: Run) -> Status {
     report_count: run.losses.count(),
     awaited: copy run.awaited.keys().sorted().first_items(max_names_shown),
   }
+}
+
+// Returns the steps from `first` to `last` that have ended, or as many of them as fit in a page.
+fn page_of(history: [Step], first: StepNumber, last: StepNumber) -> List<Step> {
+  end = min(last, history.size)
+  if first > end { return [] }
+  copy history[first - 1..end].first_items(page_size)
 }

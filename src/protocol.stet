@@ -1,17 +1,25 @@
 // The lines that clients send, and those that they get back.
 import ./owner { Reply, Status }
-import ./schedule { StepNumber }
+import ./schedule { Step, StepNumber }
 
 pub const max_line_size = 1024
 const max_name_size = 128
 
-pub type Command = join(name: Text) | report(step: StepNumber, loss: F64) | status
+pub const end_of_history = "end\n"
+
+pub type Command =
+  | join(name: Text)
+  | report(step: StepNumber, loss: F64)
+  | status
+  | history(first: StepNumber)
 
 pub fn parse(line: [u8]) -> Command? {
   match (try line.utf8()).words().list() {
     ["join", name] if is_name(name) => :join(name)
     ["report", step, loss] => :report(try parse_step(step), try parse_loss(loss))
     ["status"] => :status
+    ["history"] => :history(1)
+    ["history", first] => :history(try parse_step(first))
     else => none
   }
 }
@@ -31,6 +39,7 @@ pub fn format(reply: Reply) -> Text {
     :done => ""
     :rate(step, rate) => "rate {step} {rate}\n"
     :status(status) => format_status(status)
+    :history(first, steps) => format_history(first, steps)
     :refused(refusal) => format_error(refusal.name)
   }
 }
@@ -43,4 +52,14 @@ fn format_status(status: Status) -> Text {
   line.add(" live {status.live_count} reported {status.report_count}")
   if not status.awaited.is_empty() { line.add(" awaiting {status.awaited.join(" ")}") }
   line + "\n"
+}
+
+fn format_history(first: StepNumber, steps: [Step]) -> Text {
+  var lines = ""
+  for index, step in steps {
+    lines.add("step {first + index} rate {step.rate} loss {step.loss}")
+    lines.add(" workers {step.worker_count} {step.outcome.name}\n")
+  }
+
+  lines
 }

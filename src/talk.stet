@@ -15,6 +15,7 @@ pub const options: listener.Options = listener.Options {
   shutdown_timeout: 4s,
   limits: tasks.Limits { cpu: :per_slice(10s), memory: 1 << 20 },
   files_per_connection: 0,
+  memory_per_connection: 64 << 10,  // for a page of the history
 }
 
 // However the connection ends, even in a panic, its Member is dropped, and the worker leaves.
@@ -57,6 +58,7 @@ fn serve_commands(edit connection: Connection, worker_timeout: Duration) {
         relay(edit connection, :rate(step + 1))
       }
       :status => relay(edit connection, :status)
+      :history(first) => send_history(edit connection, first)
     }
   }
 }
@@ -90,6 +92,14 @@ fn wait_for_end(edit connection: Connection, step: StepNumber) {
     // A shutdown drops the workers that haven't reported, so the step may have ended without them.
     if listener.is_draining() { fail EndReason.draining }
   }
+}
+
+// Steps that end meanwhile are left out, or a slow reader might never reach the end.
+fn send_history(edit connection: Connection, first: StepNumber) {
+  last = Progress.ended_steps()
+  for start in first..=last by owner.page_size { relay(edit connection, :history(start, last)) }
+
+  connection.send(protocol.end_of_history)
 }
 
 // The listener calls this whenever a connection ends, unless handle_connection returned normally.
