@@ -1,6 +1,10 @@
 // These tests run the real main on a simulated network and clock, so a wait takes no time and a
 // race can be repeated.
-import server/scenarios { checkpoint, close, send_sigterm, start, wait, write_bytes }
+import concurrency_check { Call, Timing }
+import tasks
+import server/scenarios {
+  checkpoint, close, send_sigterm, start, wait, write_bytes, write_bytes_until,
+}
 
 // Starts the server with a rate of 1 and these other options, and runs `scenario` against it.
 fn with_server(options: Str, scenario: fn()) {
@@ -182,5 +186,128 @@ test "after a restart, a worker can't carry on with the old run" with scenarios 
     send_sigterm()
     start(["--listen", "127.0.0.1:8090", "--rate", "1"])
     expect send("again", "join ann\nreport 2 2\n") == "rate 1 1\nerror future_step\n"
+  })
+}
+
+// ## Workers that act at the same time
+
+// A report has two effects: the loss is taken, and later the worker collects its rate.
+type Act =
+  | join(Text)
+  | report(Text, step: Int, loss: Int)
+  | collect(step: Int)
+  | quit(Text)
+  | status
+
+const model_options = "--patience 2 --cooldown 1 --factor 0.5 --floor 0.25 --threshold 0.5"
+
+// A plain version of the server with those options, written from the spec.
+data Model {
+  live: Set<Text> = Set(),
+  losses: Map<Text, Int> = Map(),
+  rates: List<F64> = [1.0],
+  best: F64? = none,
+  bad_steps: Int = 0,
+  cooldown_left: Int = 0,
+}
+
+fn Model.settle(edit self) {
+  if @losses.is_empty() or @live.any(name => not @losses.has(name)) { return }
+  mean = F64(@losses.values().sum()) / F64(@losses.size)
+  @losses.clear()
+
+  if @best is none or (@best is some(best) and best - mean >= 0.5) {
+    @best = mean
+    @bad_steps = 0
+  } else if @cooldown_left == 0 {
+    @bad_steps += 1
+  }
+
+  if @cooldown_left > 0 { @cooldown_left -= 1 }
+  var rate = @rates[@rates.size - 1]
+  if @bad_steps == 2 {
+    rate = max(rate / 2.0, 0.25)
+    @bad_steps = 0
+    @cooldown_left = 1
+  }
+
+  @rates.push(rate)
+}
+
+// Applies the call, and returns whether the model would have given its reply.
+fn Model.fits(edit self, call: Call<Act, Text>) -> Bool {
+  reply = call.result else return false
+  open = @rates.size
+  match call.request {
+    :join(name) => @live.add(name) and reply == "rate {open} {@rates[open - 1]}\n"
+    :report(name, step, loss) => {
+      if step == open and not @losses.has(name) { @losses[name] = loss }
+      @settle()
+      step <= open
+    }
+    :collect(step) => step < open and reply == "rate {step + 1} {@rates[step]}\n"
+    :quit(name) => {
+      @live.swap_remove(name)
+      @settle()
+      reply == "error bad_command\n"
+    }
+    :status => reply.starts_with("status step {open} rate {@rates[open - 1]} ")
+      and reply.contains(" live {@live.size} reported {@losses.size}")
+  }
+}
+
+fn call_with(connection: Str, act: Act, line: Str) -> Call<Act, Text> {
+  concurrency_check.call(act, Timing { gaps: [0s, 0s, 1ms, 20ms] }, _ => {
+    reply = write_bytes_until(connection, "{line}\n", 1m, sofar => sofar.bytes().has('\n'))
+    reply.bytes().utf8_lossy()
+  })
+}
+
+type Loss = Int where 0 <= it <= 3
+type Losses = List<Loss> where it.size <= 8
+
+// Joins, reports a loss for each step, and leaves. It leaves by a bad line, as that has a reply.
+fn train(name: Str, losses: [Loss]) -> List<Call<Act, Text>> {
+  joined = call_with(name, :join(name), "join {name}")
+  first = (joined.result else "").words().get(1)?.to_int() else panic("join gave no step")
+  var calls: List<Call<Act, Text>> = [joined]
+  for index, loss in losses {
+    step = first + index
+    reported = call_with(name, :report(name, step, loss), "report {step} {loss}")
+    calls.append(reported.split([:report(name, step, loss), :collect(step)]))
+  }
+
+  calls + [call_with(name, :quit(name), "bye")]
+}
+
+test "what concurrent workers and an operator are told fits some order of their calls" (
+  ann: Losses,
+  bo: Losses,
+  cy: Losses,
+) with scenarios {
+  with_server(model_options, () => {
+    (a, b, c, operator) = tasks.all(
+      () => train("ann", ann),
+      () => train("bo", bo),
+      () => train("cy", cy),
+      () => List.filled_by(4, _ => call_with("operator", :status, "status")),
+    )
+    calls = concurrency_check.merge([a, b, c, operator])
+    expect calls.all(call => call.result is not none)
+    expect concurrency_check.find_violation(Model {}, calls, Model.fits) is none
+  })
+}
+
+test "workers get the same rates, whatever order the server's tasks run in" with scenarios {
+  with_server("--workers 3 --patience 1 --factor 0.5 --threshold 0", () => {
+    // The mean is the same at each step, but only if these are always added in one order.
+    losses = [0.1, 0.2, 0.3]
+    replies = simulate(only: [], () => tasks.map_index(3, worker => {
+      name = "worker-{worker}"
+      reports = List.filled_by(3, i => "report {i + 1} {losses[(worker + i) % 3]}\n").join("")
+      send(name, "join {name}\n{reports}")
+    }))
+
+    expect replies.all(reply => reply == "rate 1 1\nrate 2 1\nrate 3 0.5\nrate 4 0.25\n")
   })
 }
