@@ -1,19 +1,81 @@
-// Checks the built server on real sockets. PROGRAM has its path, and PORT a free port.
+// Checks the built server on real sockets, at its largest sizes. PROGRAM has its path, and PORT a
+// free port.
+import conns { Conns }
+import error
 import exec
 import net
 import settings
+import tasks
+
+const worker_count = 10_000  // the most that the server allows
+const step_count = 12
 
 fn main() {
-  program = Env.get("PROGRAM") else panic("PROGRAM isn't set")
   port = settings.port("PORT") else panic("PORT isn't set")
-  command = exec.any_program(program, ["--listen", "127.0.0.1:{port}", "--rate", "1"])
-  :started(server) = exec.start(command, exec.Start { output: :pipe, error: :inherit })
-    else panic("the server didn't start")
+  check_many_workers(port)
+}
+
+// Starts the server with a rate of 1, runs `check`, and then expects it to stop cleanly.
+fn with_server(port: net.Port, options: Str, memory: Setting, check: fn() fails error.Error) {
+  program = Env.get("PROGRAM") else panic("PROGRAM isn't set")
+  line = "--listen 127.0.0.1:{port} --rate 1 {options}"
+  arguments = line.words().map(word => copy word)
+  start = exec.Start {
+    output: :pipe,
+    error: :inherit,
+    settings: [exec.EnvVar { name: "STET_MEMORY", value: memory }],
+  }
+
+  :started(server) =
+    exec.start(exec.any_program(program, arguments), start) else panic("the server didn't start")
   if Exec.stream(server, :output)?.next() is none { panic("the server didn't start") }
 
-  operator = net.connect("127.0.0.1", port)
-  operator.add("status\n".bytes)
-  if not (operator.next() else []).starts_with("status ") { panic("no status") }
-
+  check()
   if exec.stop(server, :term, 10s) is not :exited(0) { panic("the server didn't stop cleanly") }
+}
+
+// The mean never improves after step 1, so every step after that halves the rate.
+fn check_many_workers(port: net.Port) {
+  options = "--workers {worker_count} --patience 1 --factor 0.5 --threshold 0"
+  with_server(port, options, "4G", () => {
+    var workers = Conns<Int>.new(conns.Limits {
+      max_unsent_bytes: 1024,
+      max_connections: worker_count,
+      idle_timeout: 2m,
+      write_timeout: 2m,
+    })
+
+    for worker in 0..worker_count {
+      if not workers.add(worker, net.connect("127.0.0.1", port)) { panic("no room for a worker") }
+      send(edit workers, worker, "join {worker.zero_pad(128)}\n")
+    }
+
+    var steps = List.filled(worker_count, 1), unread = List.filled(worker_count, List<u8>())
+    var finished = 0
+    while finished < worker_count {
+      workers.wait()
+      while workers.next() is some(event) {
+        :data(worker, bytes) = event else panic("a worker's connection ended")
+        unread[worker].extend(bytes)
+        if not unread[worker].ends_with("\n") { continue }
+
+        step = steps[worker]
+        reply = replace(edit unread[worker], []).utf8_lossy()
+        if reply != "rate {step} {F64(0.5).powi(max(step - 2, 0))}\n" { panic("wrong: {reply}") }
+        if step > step_count {
+          finished += 1
+          continue
+        }
+
+        // Each step has the same losses, from different workers.
+        loss = 1.0 / F64((worker + 997 * step) % worker_count + 1)
+        send(edit workers, worker, "report {step} {loss}\n")
+        steps[worker] += 1
+      }
+    }
+  })
+}
+
+fn send(edit workers: Conns<Int>, worker: Int, line: Str) {
+  if workers.send(worker, line) is not :queued { panic("a worker couldn't send") }
 }
