@@ -1,6 +1,7 @@
 // The one task that owns the run. Connections reach it through a mailbox, and it answers their
 // requests one at a time, without ever waiting for a worker.
 import tasks
+import server/config
 import server/mailbox
 import ./schedule { Rate, Step, StepNumber }
 import ./training { Refusal, Run, Worker }
@@ -10,6 +11,8 @@ const max_names_shown = 10
 
 // The history is read a page at a time, so that an operator doesn't hold up the workers.
 pub const page_size = 256
+
+const bytes_per_step = 32  // at most, in the history
 
 pub shared port Owner = mailbox.Mailbox<Request, Reply>
 
@@ -68,6 +71,7 @@ fn answer(edit run: Run, request: Request) -> Reply fails Refusal {
       :rate(run.schedule.open_step(), run.schedule.rate)
     }
     :report(worker, step, loss) => {
+      if step == run.schedule.open_step() and not has_room(run) { fail Refusal.out_of_memory }
       run.report(worker, step, loss)
       :done
     }
@@ -79,6 +83,12 @@ fn answer(edit run: Run, request: Request) -> Reply fails Refusal {
     :status => :status(status_of(run))
     :history(first, last) => :history(first, page_of(run.schedule.history, first, last))
   }
+}
+
+// The history only grows, and its list may double with any step. Stopping the run short of the
+// memory limit leaves operators able to read it.
+fn has_room(run: Run) -> Bool {
+  config.has_memory_for_growth(run.schedule.history.size * bytes_per_step)
 }
 
 fn status_of(run: Run) -> Status {

@@ -4,7 +4,7 @@ pub type StepNumber = Int where it >= 1
 pub type Rate = F64 where 0.0 <= it <= F64.max_value(), "must be 0 or more"
 pub type Factor = F64 where 0.0 < it < 1.0, "must be between 0 and 1"
 pub type Threshold = F64 where 0.0 <= it <= F64.max_value(), "must be 0 or more"
-pub type Patience = Size where it >= 1
+pub type Patience = Int where it >= 1
 
 pub data Settings {
   first_rate: Rate,

@@ -10,7 +10,7 @@ pub type WorkerCount = Int where 1 <= it <= max_workers
 // `session` tells apart the connections that have asked for the same name.
 pub data Worker { name: Text, session: u64 }
 
-pub type Refusal = name_taken | too_many_workers | not_joined | future_step
+pub type Refusal = name_taken | too_many_workers | not_joined | future_step | out_of_memory
 
 pub type Run {
   pub readonly schedule: Schedule,

@@ -5,14 +5,17 @@ import error
 import exec
 import net
 import settings
+import streams
 import tasks
 
 const worker_count = 10_000  // the most that the server allows
 const step_count = 12
+const batch_size = 100
 
 fn main() {
   port = settings.port("PORT") else panic("PORT isn't set")
   check_many_workers(port)
+  check_longest_run(port)
 }
 
 // Starts the server with a rate of 1, runs `check`, and then expects it to stop cleanly.
@@ -78,4 +81,41 @@ fn check_many_workers(port: net.Port) {
 
 fn send(edit workers: Conns<Int>, worker: Int, line: Str) {
   if workers.send(worker, line) is not :queued { panic("a worker couldn't send") }
+}
+
+// One worker reports until the history has used the memory that it may, and then all of it is read.
+fn check_longest_run(port: net.Port) {
+  with_server(port, "", "32M", () => {
+    steps = report_until_full(net.connect("127.0.0.1", port))
+    if steps < 100_000 { panic("only {steps} steps fit") }
+
+    operator = net.connect("127.0.0.1", port)
+    operator.add("history\n")
+    var lines = streams.LineReader.new(1024)
+    for step in 1..=steps {
+      expected = "step {step} rate 1 loss {-step} workers 1 improved"
+      if not operator.next_line(edit lines) or lines.line() != expected { panic("no {expected}") }
+    }
+
+    if not operator.next_line(edit lines) or lines.line() != "end" { panic("no end") }
+  })
+}
+
+// Returns the number of steps that ended.
+fn report_until_full(worker: net.Conn) -> Int {
+  worker.add("join ann\n")
+  var lines = streams.LineReader.new(1024), step = 1
+  while worker.next_line(edit lines) {
+    if lines.line() == "error out_of_memory" { return step - 2 }
+    if lines.line() != "rate {step} 1" { panic("wrong: {lines.line().utf8_lossy()}") }
+
+    // Reports go a batch at a time, which is much faster than waiting for each reply.
+    if step % batch_size == 1 {
+      worker.add(List.filled_by(batch_size, i => "report {step + i} {-step - i}\n").join(""))
+    }
+
+    step += 1
+  }
+
+  panic("the connection ended with no error")
 }
