@@ -311,3 +311,11 @@ test "workers get the same rates, whatever order the server's tasks run in" with
     expect replies.all(reply => reply == "rate 1 1\nrate 2 1\nrate 3 0.5\nrate 4 0.25\n")
   })
 }
+
+test "of the clients that ask for one name at once, one gets it and keeps it" with scenarios {
+  with_server("", () => {
+    replies = simulate(only: [], () => tasks.map_index(3, i => send("client-{i}", "join ann\n")))
+    expect replies.sorted() == ["error name_taken\n", "error name_taken\n", "rate 1 1\n"]
+    expect send("operator", "status\n").ends_with("live 1 reported 0 awaiting ann\n")
+  })
+}

@@ -1,5 +1,7 @@
 // The one task that owns the run. Connections reach it through a mailbox, and it answers their
 // requests one at a time, without ever waiting for a worker.
+must only panic explicitly  // A panic here would end the server, and the run with it.
+
 import tasks
 import server/config
 import server/mailbox
@@ -65,6 +67,9 @@ pub fn serve(take run: Run) {
 }
 
 fn answer(edit run: Run, request: Request) -> Reply fails Refusal {
+  // Whoever asks, and however, a step's rate is the one in the schedule.
+  claim if succeeds and result is :rate(step, rate) { run.schedule.rate_for(step) == rate }
+
   match request {
     :join(worker) => {
       run.join(worker)
