@@ -16,3 +16,17 @@ Each has the answer that the program gives today.
 4. A step's rate depends only on the reports for earlier steps. Once it's been given, nothing changes it.
 5. No step ends before every live worker has reported it, and nobody's loss is counted twice.
 6. A worker that has gone doesn't hold up the others.
+
+## Other rules that a user would notice
+- A step's rate is decided when the step before it ends, so the step's own losses only affect later rates.
+- Each worker's loss has the same weight in the mean.
+- A loss that a worker reported still counts if it leaves before the step ends.
+- A worker that joins late is waited for from the open step on.
+- A report for a step that has ended changes nothing, and gets the rate that followed that step.
+- The first finite mean is an improvement. One that's infinite or NaN never is, and counts against the patience.
+- An improvement during a cooldown becomes the best, and doesn't shorten the cooldown.
+- At the floor there are no more cuts, and steps that don't improve are `stalled`.
+- Numbers are 64-bit floats, and round as those do. So 0.1 cut by 0.1 is 0.010000000000000002, a gain of exactly the threshold can fall just short, and losses whose sum overflows have an infinite mean.
+- Any command restarts a worker's `--timeout`, so `status` can be a heartbeat in a long step. The time doesn't run while it waits for the others.
+- A worker that closes its sending side while it waits has left, and gets no rate.
+- A name stays taken until its connection ends or times out. If a worker's machine dies, its replacement may have to wait for that.

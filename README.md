@@ -1,6 +1,88 @@
 # Plateau reduction server
 
-A TCP server where training workers report their losses and get their learning rates.
+A TCP server that decides the learning rate for data-parallel training workers. Each worker reports its loss for a step, and gets the rate for the next one. Once every live worker has reported, the server averages their losses, and cuts the rate if that mean has stopped improving.
 
     stet build
-    tmp/main --listen 127.0.0.1:7400 --rate 0.1
+    tmp/main --listen 127.0.0.1:7400 --rate 0.1 --factor 0.5 --patience 2
+
+| Option | Default | Meaning |
+|-|-|-|
+| `--listen` | | HOST:PORT. There's no sign-in, so keep it on a network that you trust |
+| `--rate` | | The rate for step 1 |
+| `--floor` | 0 | The lowest rate |
+| `--factor` | 0.1 | What a cut multiplies the rate by |
+| `--threshold` | 0.0001 | How far below the best a mean loss has to be to improve on it |
+| `--patience` | 10 | How many steps in a row without improvement bring a cut |
+| `--cooldown` | 0 | How many steps after a cut don't count against the patience |
+| `--workers` | 1 | How many workers have to report step 1. Set it to the size of your job, or the first to connect runs ahead |
+| `--timeout` | 10m | How long a worker may be silent before it's dropped. Set it above your slowest step |
+
+One process serves one run, and keeps it in memory only.
+
+## A worker
+```python
+import socket
+
+server = socket.create_connection(("127.0.0.1", 7400)).makefile("rw")
+
+def ask(line):
+    print(line, file=server, flush=True)
+    word, *rest = server.readline().split()
+    assert word == "rate", rest
+    return int(rest[0]), float(rest[1])
+
+step, rate = ask("join ann")
+for loss in [0.9, 0.5, 0.5, 0.5]:  # Train one step at `rate` here.
+    step, rate = ask(f"report {step} {loss}")
+print(step, rate)  # 5 0.05
+```
+
+## The protocol
+A command is one line. Steps are numbered from 1.
+
+| Command | Reply |
+|-|-|
+| `join NAME` | `rate STEP RATE`, for the step to run now. A name is up to 128 printable ASCII characters, with no spaces |
+| `report STEP LOSS` | `rate STEP+1 RATE`, once that step has ended. The loss is a decimal number, `inf` or `nan` |
+| `status` | The open step, as in `status step 5 rate 0.05 best 0.5 live 2 reported 1 awaiting bo`. It names up to ten workers |
+| `history` or `history STEP` | A line for each step that has ended, from step 1 or from STEP, and then `end` |
+
+After the worker above, `history` gives:
+
+    step 1 rate 0.1 loss 0.9 workers 1 improved
+    step 2 rate 0.1 loss 0.5 workers 1 improved
+    step 3 rate 0.1 loss 0.5 workers 1 stalled
+    step 4 rate 0.1 loss 0.5 workers 1 cut
+    end
+
+A step in a cooldown that doesn't improve is `cooling`.
+
+A worker leaves by closing its connection. If it loses the connection, it can join again under the same name and repeat its last report, which is never counted twice.
+
+Any other reply is `error WORD`, and the server then closes the connection:
+
+| Word | Meaning |
+|-|-|
+| `bad_command` | The line isn't one of those above, or is over 1,024 bytes |
+| `not_joined`, `already_joined` | A connection joins once, before it reports |
+| `name_taken` | Another connection has that name |
+| `future_step` | The run hasn't reached that step |
+| `timed_out` | The client was silent for `--timeout`, or for a minute if it hadn't joined |
+| `too_many_workers`, `busy` | The step already has 10,000 workers, or there's no room for another connection |
+| `out_of_memory` | The history is full. Each gigabyte of the machine's memory, or of `STET_MEMORY`, holds about ten million steps |
+| `stopping` | The server is shutting down |
+
+## What's proved
+These are about the task that owns the schedule, for any options and any losses.
+- The rate never rises, and never goes below the floor.
+- The rate is multiplied by the factor, as far as the floor, exactly when the last `--patience` steps had no improvement and none was in a cooldown. Two cuts are at least the cooldown plus the patience apart.
+- Once a step's rate is decided, no later report, join or departure changes it, and it's what every worker that asks for that step is answered.
+- A step ends exactly when every live worker has reported it, and at least one worker has, or `--workers` for step 1. A second report under one name changes no loss.
+- The same reports for a step give the same mean, to the last bit, in any order.
+
+## What's only tested
+- That the mean is the average of the losses, and that the options reach the schedule.
+- The protocol: reading commands, asking for the right step, and writing rates, the status and the history.
+- That a worker which disconnects or falls silent stops being live, and that waiting workers are woken.
+- That what concurrent workers are told fits some order of their calls in a plain model.
+- Shutdown, and the built server with 10,000 workers and with a full history.
