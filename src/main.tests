@@ -89,6 +89,24 @@ test "a worker that drops while it waits can rejoin and send its report again" w
   })
 }
 
+test "a worker that comes back several steps late gets the rate that followed each report"
+    with scenarios {
+  with_server("--patience 1 --factor 0.5", () => {
+    join_all(["ann", "bo"])
+    expect send("ann", "report 1 2\n") == ""
+    close("ann")
+    expect send("bo", "report 1 2\nreport 2 2\nreport 3 2\nreport 4 2\n")
+      == "rate 2 1\nrate 3 0.5\nrate 4 0.25\nrate 5 0.125\n"
+
+    expect send("ann", "join ann\n") == "rate 5 0.125\n"
+    expect send("ann", "report 1 2\n") == "rate 2 1\n"
+    expect send("ann", "report 2 0\nreport 3 0\nreport 4 0\n")
+      == "rate 3 0.5\nrate 4 0.25\nrate 5 0.125\n"
+    expect send("operator", "status\n")
+      == "status step 5 rate 0.125 best 2 live 2 reported 0 awaiting ann bo\n"
+  })
+}
+
 test "the history has a line for each step that has ended" with scenarios {
   with_server("--patience 2 --cooldown 1 --factor 0.5", () => {
     expect send("operator", "history\n") == "end\n"

@@ -70,6 +70,19 @@ fn answer(edit run: Run, request: Request) -> Reply fails Refusal {
   // Whoever asks, and however, a step's rate is the one in the schedule.
   claim if succeeds and result is :rate(step, rate) { run.schedule.rate_for(step) == rate }
 
+  // The rate is for the step that was asked for, and is refused only if it isn't decided yet.
+  claim if request is :rate(asked) {
+    if asked <= run.schedule.open_step() {
+      succeeds and result is :rate(step, _) and step == asked
+    } else {
+      fails Refusal.future_step
+    }
+  }
+
+  claim if request is :join(_) and succeeds {
+    result is :rate(step, _) and step == run.schedule.open_step()
+  }
+
   match request {
     :join(worker) => {
       run.join(worker)
