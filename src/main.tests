@@ -3,7 +3,7 @@
 import concurrency_check { Call, Timing }
 import tasks
 import server/scenarios {
-  checkpoint, close, send_sigterm, start, wait, write_bytes, write_bytes_until,
+  checkpoint, close, run_command, send_sigterm, start, wait, write_bytes, write_bytes_until,
 }
 
 // Starts the server with a rate of 1 and these other options, and runs `scenario` against it.
@@ -27,6 +27,16 @@ fn join_all(names: [Str]) {
 test "status shows the first rate" with scenarios {
   with_server("", () => {
     expect send("operator", "status\n") == "status step 1 rate 1 best none live 0 reported 0\n"
+  })
+}
+
+test "status names the first ten of the workers that are awaited, and counts them all"
+    with scenarios {
+  with_server("", () => {
+    join_all(["l", "k", "j", "i", "h", "g", "f", "e", "d", "c", "b", "a"])
+    expect send("b", "report 1 2\n") == ""
+    expect send("operator", "status\n")
+      == "status step 1 rate 1 best none live 12 reported 1 awaiting a c d e f g h i j k\n"
   })
 }
 
@@ -54,6 +64,74 @@ test "each option reaches the schedule" with scenarios {
       loss = 5.0 - F64(index) / 10.0
       expect send("ann", "report {index + 1} {loss}\n") == "rate {index + 2} {rate}\n"
     }
+  })
+}
+
+test "by default, each tenth step without improvement cuts the rate to a tenth" with scenarios {
+  with_server("", () => {
+    join_all(["ann"])
+    for step in 1..=21 {
+      rate = if step < 11 { "1" } else if step < 21 { "0.1" } else { "0.010000000000000002" }
+      expect send("ann", "report {step} 2\n") == "rate {step + 1} {rate}\n"
+    }
+  })
+}
+
+test "by default, a gain of 0.0001 is an improvement, and no smaller one is" with scenarios {
+  with_server("--patience 1", () => {
+    join_all(["ann"])
+    expect send("ann", "report 1 0\n") == "rate 2 1\n"
+    expect send("ann", "report 2 -0.00009999999999999999\n") == "rate 3 0.1\n"
+    expect send("ann", "report 3 -0.0001\n") == "rate 4 0.1\n"
+  })
+}
+
+test "by default, the floor is 0" with scenarios {
+  with_server("--patience 1 --factor 1e-160", () => {
+    join_all(["ann"])
+    expect send("ann", "report 1 2\nreport 2 2\nreport 3 2\nreport 4 2\n")
+      == "rate 2 1\nrate 3 1e-160\nrate 4 1e-320\nrate 5 0\n"
+  })
+}
+
+test "by default, a worker may be silent for ten minutes, and any other client for one"
+    with scenarios {
+  (line, limit) = each(("join ann\n", 10m), ("status\n", 1m))
+  with_server("", () => {
+    _ = send("client", line)
+    wait(limit - 3s)
+    expect receive("client") == ""
+    wait(3s)
+    expect receive("client") == "error timed_out\n"
+  })
+}
+
+test "an option that's out of range is named, and the server doesn't start" with scenarios {
+  (options, name) = each(
+    ("", "--rate"),
+    ("--rate -1", "--rate"),
+    ("--rate nan", "--rate"),
+    ("--rate 1 --floor 1.5", "--floor"),
+    ("--rate 1 --floor -1", "--floor"),
+    ("--rate 1 --factor 0", "--factor"),
+    ("--rate 1 --factor 1", "--factor"),
+    ("--rate 1 --threshold -1", "--threshold"),
+    ("--rate 1 --patience 0", "--patience"),
+    ("--rate 1 --cooldown -1", "--cooldown"),
+    ("--rate 1 --workers 0", "--workers"),
+    ("--rate 1 --workers 10001", "--workers"),
+    ("--rate 1 --timeout 0s", "--timeout"),
+  )
+  scenarios.run(main, autostart: false, () => {
+    ended = run_command("--listen 127.0.0.1:8090 {options}")
+    expect ended.exit_code == 2 and ended.stderr.contains(name)
+  })
+}
+
+test "a second server on the same port exits with 1, and leaves the first alone" with scenarios {
+  with_server("", () => {
+    expect run_command("--listen 127.0.0.1:8090 --rate 2").exit_code == 1
+    join_all(["ann"])
   })
 }
 
@@ -165,6 +243,14 @@ test "a bad or overlong line closes the connection" with scenarios {
       expect reply.bytes() == "error bad_command\n"
       expect reply.is_closed()
     }
+  })
+}
+
+test "a line may have 1,024 bytes, and no more" with scenarios {
+  ending = each("\n", "\r\n")
+  with_server("", () => {
+    expect send("ann", "join ann".pad_end(1024) + ending) == "rate 1 1\n"
+    expect send("bo", "join bo".pad_end(1025) + ending) == "error bad_command\n"
   })
 }
 
