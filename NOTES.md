@@ -28,5 +28,6 @@ Each has the answer that the program gives today.
 - At the floor there are no more cuts, and steps that don't improve are `stalled`.
 - Numbers are 64-bit floats, and round as those do. So 0.1 cut by 0.1 is 0.010000000000000002, a gain of exactly the threshold can fall just short, and losses whose sum overflows have an infinite mean.
 - Any command restarts a worker's `--timeout`, so `status` can be a heartbeat in a long step. The time doesn't run while it waits for the others.
+- A worker that stops reading a long reply is dropped after `--timeout` too, with no error line.
 - A worker that closes its sending side while it waits has left, and gets no rate.
 - A name stays taken until its connection ends or times out. If a worker's machine dies, its replacement may have to wait for that.

@@ -270,6 +270,21 @@ test "a silent worker is dropped after --timeout, and one that waits for it isn'
   })
 }
 
+test "a worker that stops reading is dropped after --timeout too" with scenarios {
+  timeout = each(10s, 2m)
+  with_server("--timeout {timeout}", () => {
+    join_all(["ann", "bo"])
+
+    // Once the step ends, bo is sent more than a connection holds, and never reads it.
+    expect send("bo", "report 1 2\n{"history\n".repeat(4000)}") == ""
+    expect send("ann", "report 1 2\nreport 2 2\n") == "rate 2 1\n"
+    wait(timeout - 3s)
+    expect receive("ann") == ""
+    wait(3s)
+    expect receive("ann") == "rate 3 1\n"
+  })
+}
+
 test "a shutdown tells every client at once, and gives nobody a rate" with scenarios {
   with_server(each("", "--workers 3"), () => {
     _ = send("operator", "status\n")

@@ -49,6 +49,7 @@ fn serve_commands(edit connection: Connection, worker_timeout: Duration) {
         worker = Worker { name, session: new_session() }
         member = Member { worker }
         connection.idle_timeout = worker_timeout
+        connection.write_timeout = worker_timeout  // It may also hang with a reply unread.
         relay(edit connection, :join(worker))
       }
       :report(step, loss) => {
