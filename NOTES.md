@@ -30,4 +30,5 @@ Each has the answer that the program gives today.
 - Any command restarts a worker's `--timeout`, so `status` can be a heartbeat in a long step. The time doesn't run while it waits for the others.
 - A worker that stops reading a long reply is dropped after `--timeout` too, with no error line.
 - A worker that closes its sending side while it waits has left, and gets no rate.
+- Once a shutdown has begun, every report is answered `error stopping`, unless it's refused for another reason.
 - A name stays taken until its connection ends or times out. If a worker's machine dies, its replacement may have to wait for that.

@@ -299,6 +299,21 @@ test "a shutdown tells every client at once, and gives nobody a rate" with scena
   })
 }
 
+test "a report that comes after a shutdown has dropped the others gets no rate" with scenarios {
+  with_server("", () => {
+    join_all(["ann", "bo"])
+    expect send("ann", "report 1 ") == ""  // A shutdown waits for the rest of this line.
+    _ = tasks.all(
+      () => send_sigterm(),
+      () => {
+        wait(100ms)
+        expect send("bo", "status\n").ends_with("error stopping\n")
+        expect send("ann", "2\n") == "error stopping\n"
+      },
+    )
+  })
+}
+
 test "after a restart, a worker can't carry on with the old run" with scenarios {
   with_server("", () => {
     expect send("ann", "join ann\nreport 1 2\n") == "rate 1 1\nrate 2 1\n"

@@ -82,17 +82,17 @@ fn ask(take request: Request) -> Reply {
 fn wait_for_end(edit connection: Connection, step: StepNumber) {
   connection.flush()
   connection.mark_idle()  // Every reply so far is complete, so a shutdown can still say goodbye.
-  while Progress.ended_steps() < step {
+  while Progress.ended_steps() < step and not listener.is_draining() {
     waited = connection.wait_for(
       owner.step_ended,
       shutdown_check_interval,
       () => Progress.ended_steps() >= step,
     )
     if waited is :peer_closed { fail EndReason.closed }
-
-    // A shutdown drops the workers that haven't reported, so the step may have ended without them.
-    if listener.is_draining() { fail EndReason.draining }
   }
+
+  // A shutdown drops the workers that haven't reported, so the step may have ended without them.
+  if listener.is_draining() { fail EndReason.draining }
 }
 
 // Steps that end meanwhile are left out, or a slow reader might never reach the end.
