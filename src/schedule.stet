@@ -1,4 +1,5 @@
 // The plateau rule, which turns each step's mean loss into the next step's rate.
+import ./plain_rule
 
 pub type StepNumber = Int where it >= 1
 pub type Rate = F64 where 0.0 <= it <= F64.max_value(), "must be 0 or more"
@@ -58,6 +59,26 @@ pub type Schedule {
   claim every index, step in @history { count_resumes(@settings, index + 1, step) <= @count_after }
   claim @count_after == 0
     or any index, step in @history { count_resumes(@settings, index + 1, step) == @count_after }
+
+  // Every rate is the one that the plain rule gives for the losses before it.
+  claim agrees(plain_after(@settings, @history), @rate, @best, @history.size - @count_after)
+  claim every index, step in @history {
+    identical(step.rate, plain_after(@settings, @history[..index]).rate)
+  }
+
+spec fn losses_of(steps: [Step]) -> [F64] { steps.map(step => step.loss) }
+
+spec fn plain_after(settings: Settings, steps: [Step]) -> plain_rule.State {
+  plain_rule.after(settings, losses_of(steps))
+}
+
+// `counted` is how many steps have counted against the patience. It's negative in a cooldown.
+spec fn agrees(plain: plain_rule.State, rate: F64, best: F64?, counted: Int) -> Bool {
+  identical(plain.rate, rate)
+    and identical(plain.best, best)
+    and plain.bad_steps == max(counted, 0)
+    and plain.cooldown_left == max(-counted, 0)
+}
 
 // The last step that's excused from the patience because of this one, or 0 if there's none.
 spec fn count_resumes(settings: Settings, number: Int, step: Step) -> Int {
@@ -171,4 +192,13 @@ pub proof fn cuts_are_spaced(schedule: Schedule, earlier: StepNumber, later: Ste
   require earlier < later, changes_after(schedule, earlier), changes_after(schedule, later)
 
   claim later - earlier >= schedule.settings.cooldown + schedule.settings.patience
+}
+
+// Two runs with the same options and the same losses before a step have the same rate for it,
+// whatever else differs, and whatever comes later.
+pub proof fn rate_depends_only_on_earlier_losses(a: Schedule, b: Schedule, step: StepNumber) {
+  require identical(a.settings, b.settings), step <= a.open_step(), step <= b.open_step()
+  require identical(losses_of(a.history[..step - 1]), losses_of(b.history[..step - 1]))
+
+  claim identical(a.rate_for(step), b.rate_for(step))
 }
