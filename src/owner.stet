@@ -6,7 +6,7 @@ import tasks
 import server/config
 import server/mailbox
 import ./schedule { Rate, Step, StepNumber }
-import ./training { Refusal, Run, Worker }
+import ./training { Refusal, Run, Worker, keeps_rates, keeps_record, settles, with_loss }
 
 // A status names only this many of the workers that the open step is waiting for.
 const max_names_shown = 10
@@ -83,6 +83,24 @@ fn answer(edit run: Run, request: Request) -> Reply fails Refusal {
     result is :rate(step, _) and step == run.schedule.open_step()
   }
 
+  // No request changes what has been decided, and one that's refused changes nothing at all.
+  claim keeps_rates(old run.schedule, run.schedule) and keeps_record(old run, run)
+  claim if fails { identical(run, old run) }
+  claim if succeeds { does_as_asked(old run, request, run) }
+
+  // A request is never refused without a cause.
+  claim if fails {
+    match request {
+      :join(worker) =>
+        run.live.has(worker.name) or run.awaited.size + run.losses.count() >= training.max_workers
+      :report(worker, step, _) => not run.is_live(worker)
+        or step > run.schedule.open_step()
+        or (step == run.schedule.open_step() and has_room returned false)
+      :rate(step) => step > run.schedule.open_step()
+      :leave(_) | :status | :history(_, _) => false
+    }
+  }
+
   match request {
     :join(worker) => {
       run.join(worker)
@@ -100,6 +118,30 @@ fn answer(edit run: Run, request: Request) -> Reply fails Refusal {
     :rate(step) => :rate(step, run.schedule.rate_for(step) else fail Refusal.future_step)
     :status => :status(status_of(run))
     :history(first, last) => :history(first, page_of(run.schedule.history, first, last))
+  }
+}
+
+// Says that the request did what it asks for, and nothing else.
+spec fn does_as_asked(before: Run, request: Request, after: Run) -> Bool {
+  match request {
+    :join(worker) => after.is_live(worker)
+      and not before.live.has(worker.name)
+      and keeps_others(before, after, worker)
+      and identical(after.schedule, before.schedule)
+      and identical(after.losses, before.losses)
+    :report(worker, step, loss) if step == before.schedule.open_step() => before.is_live(worker)
+      and identical(after.live, before.live)
+      and settles(before.schedule, with_loss(before.losses, worker.name, loss), after)
+    :leave(worker) if before.is_live(worker) => not after.live.has(worker.name)
+      and keeps_others(before, after, worker)
+      and settles(before.schedule, before.losses, after)
+    else => identical(after, before)
+  }
+}
+
+spec fn keeps_others(before: Run, after: Run, worker: Worker) -> Bool {
+  every name: Text {
+    name == worker.name or after.live.get(name) == before.live.get(name)
   }
 }
 

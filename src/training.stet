@@ -31,11 +31,20 @@ pub type Run {
 
   // A rate that has been decided never changes, whatever is reported later.
   claim every method { keeps_rates(old @schedule, @schedule) }
+  claim every method { keeps_record(old self, self) }
 
-spec fn keeps_rates(before: Schedule, after: Schedule) -> Bool {
+pub spec fn keeps_rates(before: Schedule, after: Schedule) -> Bool {
   every step: StepNumber {
     if before.rate_for(step) is some(rate) { after.rate_for(step) == rate }
   }
+}
+
+// The options stay as they were, and so does every step that has ended.
+pub spec fn keeps_record(before: Run, after: Run) -> Bool {
+  identical(after.schedule.settings, before.schedule.settings)
+    and after.starting_workers == before.starting_workers
+    and before.schedule.history.size <= after.schedule.history.size
+    and identical(after.schedule.history[..before.schedule.history.size], before.schedule.history)
 }
 
 spec fn is_complete(
@@ -50,7 +59,7 @@ spec fn is_complete(
 
 // Says that `after` has ended the step with the mean of `losses` if those complete it, and that
 // otherwise it has kept them.
-spec fn settles(before: Schedule, losses: Losses, after: Run) -> Bool {
+pub spec fn settles(before: Schedule, losses: Losses, after: Run) -> Bool {
   if is_complete(before, after.starting_workers, after.live, losses) {
     after.schedule.history.size == before.history.size + 1
       and after.schedule.history.last() is some(step)
@@ -62,12 +71,16 @@ spec fn settles(before: Schedule, losses: Losses, after: Run) -> Bool {
   }
 }
 
-fn with_loss(take losses: Losses, name: Str, loss: F64) -> Losses {
+pub fn with_loss(take losses: Losses, name: Str, loss: F64) -> Losses {
   losses.add(name, loss)
   losses
 }
 
 pub fn Run.new(settings: Settings, starting_workers: WorkerCount) -> Run {
+  claim identical(result.schedule.settings, settings) and result.schedule.history.is_empty()
+  claim result.starting_workers == starting_workers
+  claim result.live.is_empty() and result.losses.count() == 0
+
   Run { schedule: Schedule.new(settings), starting_workers }
 }
 
