@@ -83,6 +83,13 @@ fn answer(edit run: Run, request: Request) -> Reply fails Refusal {
     result is :rate(step, _) and step == run.schedule.open_step()
   }
 
+  claim if request is :history(first, last) {
+    succeeds
+      and result is :history(start, steps)
+      and start == first
+      and identical(steps, page_of(run.schedule.history, first, last))
+  }
+
   // No request changes what has been decided, and one that's refused changes nothing at all.
   claim keeps_rates(old run.schedule, run.schedule) and keeps_record(old run, run)
   claim if fails { identical(run, old run) }
@@ -164,6 +171,9 @@ fn status_of(run: Run) -> Status {
 
 // Returns the steps from `first` to `last` that have ended, or as many of them as fit in a page.
 fn page_of(history: [Step], first: StepNumber, last: StepNumber) -> List<Step> {
+  claim result.size == max(min(min(last, history.size) - first + 1, page_size), 0)
+  claim every index, step in result { identical(step, history[first - 1 + index]) }
+
   end = min(last, history.size)
   if first > end { return [] }
   copy history[first - 1..end].first_items(page_size)

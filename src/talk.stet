@@ -37,6 +37,11 @@ pub fn handle_connection(edit connection: Connection, worker_timeout: Duration) 
 }
 
 fn serve_commands(edit connection: Connection, worker_timeout: Duration) {
+  // The owner gets the step and the loss that were read, and is asked for the next step's rate.
+  claim before relay(_, request) {
+    last protocol.parse(_) returned some(command) and is_made_for(request, command)
+  }
+
   var member: Member? = none
   loop {
     connection.mark_idle()  // A shutdown doesn't wait for a connection that is between requests.
@@ -64,6 +69,20 @@ fn serve_commands(edit connection: Connection, worker_timeout: Duration) {
   }
 }
 
+spec fn is_made_for(request: Request, command: Command) -> Bool {
+  match command {
+    :join(name) => request is :join(worker) and worker.name == name
+    :report(step, loss) => match request {
+      :report(_, reported_step, reported_loss) =>
+        reported_step == step and identical(reported_loss, loss)
+      :rate(asked) => asked == step + 1
+      else => false
+    }
+    :status => request is :status
+    :history(_) => request is :history(_, _)
+  }
+}
+
 fn new_session() -> u64 { Random.bytes(8).le64(0) else panic("there are 8 bytes") }
 
 // Sends the client the owner's reply to a request.
@@ -80,6 +99,8 @@ fn ask(take request: Request) -> Reply {
 
 // The wait has no limit of its own, since each worker that it depends on has one.
 fn wait_for_end(edit connection: Connection, step: StepNumber) {
+  claim if succeeds { last listener.is_draining() returned false }
+
   connection.flush()
   connection.mark_idle()  // Every reply so far is complete, so a shutdown can still say goodbye.
   while Progress.ended_steps() < step and not listener.is_draining() {
