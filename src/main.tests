@@ -337,6 +337,7 @@ const model_options = "--patience 2 --cooldown 1 --factor 0.5 --floor 0.25 --thr
 
 // A plain version of the server with those options, written from the spec.
 data Model {
+  starting_workers: Int = 1,
   live: Set<Text> = Set(),
   losses: Map<Text, Int> = Map(),
   rates: List<F64> = [1.0],
@@ -347,6 +348,7 @@ data Model {
 
 fn Model.settle(edit self) {
   if @losses.is_empty() or @live.any(name => not @losses.has(name)) { return }
+  if @rates.size == 1 and @losses.size < @starting_workers { return }
   mean = F64(@losses.values().sum()) / F64(@losses.size)
   @losses.clear()
 
@@ -432,6 +434,30 @@ test "what concurrent workers and an operator are told fits some order of their 
   })
 }
 
+test "a report that races with a lost connection and its own repeat is counted once"
+    with scenarios {
+  with_server("--workers 2", () => {
+    join_all(["ann", "bo", "cy"])
+    (ann, bo, _) = simulate(
+      only: [],
+      () => tasks.all(
+        () => {
+          _ = write_bytes("ann", "report 1 2\n", 0s)
+          close("ann")
+          while send("ann", "join ann\n") == "error name_taken\n" { close("ann") }
+          send("ann", "report 1 2\n")
+        },
+        () => send("bo", "report 1 4\n"),
+        () => close("cy"),
+      ),
+    )
+
+    expect ann + receive("ann") == "rate 2 1\n"
+    expect bo + receive("bo") == "rate 2 1\n"
+    expect send("operator", "history\n") == "step 1 rate 1 loss 3 workers 2 improved\nend\n"
+  })
+}
+
 test "workers get the same rates, whatever order the server's tasks run in" with scenarios {
   with_server("--workers 3 --patience 1 --factor 0.5 --threshold 0", () => {
     // The mean is the same at each step, but only if these are always added in one order.
@@ -451,5 +477,95 @@ test "of the clients that ask for one name at once, one gets it and keeps it" wi
     replies = simulate(only: [], () => tasks.map_index(3, i => send("client-{i}", "join ann\n")))
     expect replies.sorted() == ["error name_taken\n", "error name_taken\n", "rate 1 1\n"]
     expect send("operator", "status\n").ends_with("live 1 reported 0 awaiting ann\n")
+  })
+}
+
+// ## Workers that drop out, come back and repeat themselves
+
+type Name = ann | bo | cy
+type Lag = Int where -1 <= it <= 3
+
+type Move =
+  | join(Name)
+  | report(Name, Loss, steps_behind: Lag)
+  | train_all(Loss)  // Every worker that isn't waiting reports the open step.
+  | disconnect(Name)
+
+type Moves = List<Move> where it.size <= 24
+
+// The model, and the step that each waiting worker has reported.
+data Clients { model: Model, waiting: Map<Text, Int> = Map() }
+
+fn Clients.is_ready(self, name: Str) -> Bool { @model.live.has(name) and not @waiting.has(name) }
+
+fn Clients.join(edit self, name: Str) {
+  open = @model.rates.size
+  if @model.live.add(name) {
+    expect send(name, "join {name}\n") == "rate {open} {@model.rates[open - 1]}\n"
+  } else {
+    expect send("impostor", "join {name}\n") == "error name_taken\n"
+    close("impostor")
+  }
+}
+
+fn Clients.report(edit self, name: Str, step: Int, loss: Loss) {
+  if not @is_ready(name) or step < 1 { return }
+  reply = send(name, "report {step} {loss}\n")
+  if step > @model.rates.size {
+    expect reply == "error future_step\n"
+    @disconnect(name)
+    return
+  }
+
+  if step == @model.rates.size and not @model.losses.has(name) { @model.losses[name] = loss }
+  @model.settle()
+  @waiting[name] = step
+  expect reply == @collect(name)
+}
+
+fn Clients.disconnect(edit self, name: Str) {
+  if not @model.live.swap_remove(name) { return }
+  close(name)
+  @waiting.swap_remove(name)
+  @model.settle()
+}
+
+// Returns what the worker should have been sent by now, which may be nothing.
+fn Clients.collect(edit self, name: Str) -> Text {
+  step = @waiting.get(name) else return ""
+  rate = @model.rates.get(step) else return ""
+  @waiting.swap_remove(name)
+  "rate {step + 1} {rate}\n"
+}
+
+fn Model.status(self) -> Text {
+  open = @rates.size
+  best = @best.map(loss => "{loss}") else "none"
+  awaited = @live.keys().filter(name => not @losses.has(name)).sorted()
+  names = if awaited.is_empty() { "" } else { " awaiting {awaited.join(" ")}" }
+  "status step {open} rate {@rates[open - 1]} best {best}"
+    + " live {@live.size} reported {@losses.size}{names}\n"
+}
+
+test "after each move, every worker and an operator have been told just what the model says" (
+  moves: Moves,
+  waits_for_two: Bool,
+) with scenarios {
+  starting_workers = if waits_for_two { 2 } else { 1 }
+  with_server("{model_options} --workers {starting_workers}", () => {
+    var clients = Clients { model: Model { starting_workers } }
+    for move in [Move.join(:ann)] + moves {
+      open = clients.model.rates.size
+      match move {
+        :join(worker) => clients.join(worker.name)
+        :report(worker, loss, steps_behind) =>
+          clients.report(worker.name, open - steps_behind, loss)
+        :train_all(loss) => for worker in Name.all { clients.report(worker.name, open, loss) }
+        :disconnect(worker) => clients.disconnect(worker.name)
+      }
+
+      for name in clients.model.live.keys() { expect receive(name) == clients.collect(name) }
+      expect send("operator", "status\n") == clients.model.status()
+    }
   })
 }
