@@ -16,6 +16,8 @@ fn main() {
   port = settings.port("PORT") else panic("PORT isn't set")
   check_many_workers(port)
   check_longest_run(port)
+  check_broken_connections(port)
+  check_full_listener(port)
 }
 
 // Starts the server with a rate of 1, runs `check`, and then expects it to stop cleanly.
@@ -76,7 +78,43 @@ fn check_many_workers(port: net.Port) {
         steps[worker] += 1
       }
     }
+
+    check_means(port)
+    expect_lines(connect_and_send(port, "join extra\n"), ["error too_many_workers"])
+    check_mass_exit(port, edit workers)
   })
+}
+
+fn check_means(port: net.Port) {
+  mean = List.filled_by(worker_count, i => 1.0 / F64(worker_count - i)).sum() / F64(worker_count)
+  lines = List.filled_by(step_count, i => {
+    rate = F64(0.5).powi(max(i - 1, 0))
+    outcome = if i == 0 { "improved" } else { "cut" }
+    "step {i + 1} rate {rate} loss {mean} workers {worker_count} {outcome}"
+  })
+
+  expect_lines(connect_and_send(port, "history\n"), lines + ["end"])
+}
+
+// All the workers but one go at once. If even one of them stayed live, the step wouldn't end.
+fn check_mass_exit(port: net.Port, edit workers: Conns<Int>) {
+  send(edit workers, 0, "report {step_count + 1} 0\n")
+  for worker in 1..worker_count { workers.abort(worker) }
+
+  rate = F64(0.5).powi(step_count - 1)
+  var reply = List<u8>()
+  while not reply.ends_with("\n") {
+    workers.wait()
+    while workers.next() is some(event) {
+      if event is :data(0, bytes) { reply.extend(bytes) }
+      if event is :closed(0, _) { panic("the last worker's connection ended") }
+    }
+  }
+
+  if reply != "rate {step_count + 2} {rate}\n" { panic("wrong: {reply.utf8_lossy()}") }
+  expect_lines(connect_and_send(port, "history {step_count + 1}\n"), [
+    "step {step_count + 1} rate {rate} loss 0 workers 1 improved",
+  ])
 }
 
 fn send(edit workers: Conns<Int>, worker: Int, line: Str) {
@@ -118,4 +156,61 @@ fn report_until_full(worker: net.Conn) -> Int {
   }
 
   panic("the connection ended with no error")
+}
+
+// A simulated connection can only be closed. A real one can also be reset, or closed one way.
+fn check_broken_connections(port: net.Port) {
+  with_server(port, "", "4G", () => {
+    ann = join(port, "ann")
+    bo = join(port, "bo")
+    cy = join(port, "cy")
+
+    bo.add("report 1 4\n")
+    _ = Net.shutdown(bo)
+    if bo.next() is not none { panic("a worker that had left was answered") }
+
+    net.reset(cy)
+    ann.add("report 1 2\nstatus\n")
+    expect_lines(ann, ["rate 2 1", "status step 2 rate 1 best 3 live 1 reported 0 awaiting ann"])
+  })
+}
+
+// Operators connect until there's no room for another, and a worker keeps its place.
+fn check_full_listener(port: net.Port) {
+  with_server(port, "", "32M", () => {
+    ann = join(port, "ann")
+    var operators = List<net.Conn>()
+    loop {
+      operator = connect_and_send(port, "status\n")
+      var lines = streams.LineReader.new(1024)
+      if not operator.next_line(edit lines) { panic("an operator got no reply") }
+      if lines.line() == "error busy" { break }
+      operators.push(operator)
+    }
+
+    ann.add("report 1 2\n")
+    expect_lines(ann, ["rate 2 1"])
+  })
+}
+
+fn join(port: net.Port, name: Str) -> net.Conn {
+  worker = connect_and_send(port, "join {name}\n")
+  expect_lines(worker, ["rate 1 1"])
+  worker
+}
+
+fn connect_and_send(port: net.Port, text: Str) -> net.Conn {
+  client = net.connect("127.0.0.1", port)
+  client.add(text)
+  client
+}
+
+fn expect_lines(client: net.Conn, expected: [Text]) {
+  var lines = streams.LineReader.new(1024)
+  for line in expected {
+    if not client.next_line(edit lines) { panic("no {line}") }
+    if lines.line() != line {
+      panic("expected {line}, and got {lines.line().utf8_lossy()}")
+    }
+  }
 }
