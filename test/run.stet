@@ -175,10 +175,12 @@ fn check_broken_connections(port: net.Port) {
   })
 }
 
-// Operators connect until there's no room for another, and a worker keeps its place.
+// Operators connect until there's no room for another, and a worker in a long step keeps its place.
 fn check_full_listener(port: net.Port) {
   with_server(port, "", "32M", () => {
     ann = join(port, "ann")
+    _ = tasks.sleep(6s)  // After 5 s, a listener may take a quiet client for an idle one.
+
     var operators = List<net.Conn>()
     loop {
       operator = connect_and_send(port, "status\n")
