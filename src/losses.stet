@@ -1,4 +1,5 @@
 // One step's losses, and a mean that doesn't depend on the order in which they came.
+must only panic explicitly  // The owner runs this, and a panic there would end the server.
 
 // Each loss is kept as its `ordered_bits`. Unlike floats, those have a total order, even with NaN.
 pub type Losses { by_worker: Map<Text, u64> = Map() }

@@ -1,4 +1,6 @@
 // The plateau rule, which turns each step's mean loss into the next step's rate.
+must only panic explicitly  // The owner runs this, and a panic there would end the server.
+
 import ./plain_rule
 
 pub type StepNumber = Int where it >= 1

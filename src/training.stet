@@ -1,4 +1,6 @@
 // A training run: who is live, who has reported the open step, and when that step ends.
+must only panic explicitly  // The owner runs this, and a panic there would end the server.
+
 import ./losses { Losses }
 import ./schedule { Schedule, Settings, StepNumber }
 
