@@ -2,7 +2,7 @@
 
 ## Open questions about the spec
 Each has the answer that the program gives today.
-- **Must the schedule outlive the server?** The spec doesn't ask to save it, so one process is one run, and a restart begins again at step 1 with the first rate. A worker that carries on with the old run's steps is refused.
+- **Must the schedule outlive the server?** The spec doesn't ask to save it, so one process is one run, and a restart begins again at step 1 with the first rate. A worker that carries on with the old run's steps is refused only if the new run hasn't reached that step. Otherwise it's taken for one of the new run's.
 - **Is the threshold absolute or relative?** It's absolute. A step improves if its mean is below the best by at least the threshold.
 - **Does a gain that's under the threshold become the best?** No. Small gains add up until together they reach the threshold, so slow, steady progress isn't taken for a plateau.
 - **Which step makes the cut?** With a patience of 3, it's the third in a row without improvement. PyTorch would wait for a fourth.
@@ -21,13 +21,14 @@ Each has the answer that the program gives today.
 - A step's rate is decided when the step before it ends, so the step's own losses only affect later rates.
 - Each worker's loss has the same weight in the mean.
 - A loss that a worker reported still counts if it leaves before the step ends.
+- Step 1 needs `--workers` reports however many are live, so if a worker goes before it has reported, the others may wait for its replacement.
 - A worker that joins late is waited for from the open step on.
 - A report for a step that has ended changes nothing, and gets the rate that followed that step.
 - The first finite mean is an improvement. One that's infinite or NaN never is, and counts against the patience.
 - An improvement during a cooldown becomes the best, and doesn't shorten the cooldown.
 - At the floor there are no more cuts, and steps that don't improve are `stalled`.
 - Numbers are 64-bit floats, and round as those do. So 0.1 cut by 0.1 is 0.010000000000000002, a gain of exactly the threshold can fall just short, and losses whose sum overflows have an infinite mean.
-- Any command restarts a worker's `--timeout`, so `status` can be a heartbeat in a long step. The time doesn't run while it waits for the others.
+- Any input restarts a worker's `--timeout`, even part of a line, so `status` can be a heartbeat in a long step. The time doesn't run while it waits for the others.
 - A worker that stops reading a long reply is dropped after `--timeout` too, with no error line.
 - A worker that closes its sending side while it waits has left, and gets no rate.
 - Once a shutdown has begun, every report is answered `error stopping`, unless it's refused for another reason.
