@@ -104,6 +104,9 @@ pub fn Schedule.open_step(self) -> StepNumber { @history.size + 1 }
 // Returns none for a step after the open one, whose rate isn't decided yet.
 pub fn Schedule.rate_for(self, step: StepNumber) -> Rate? {
   claim (result is not none) == (step <= @history.size + 1)
+  claim if result is some(rate) {
+    identical(rate, plain_after(@settings, @history[..step - 1]).rate)
+  }
 
   if step == @open_step() { @rate } else { @history.get(step - 1)?.rate }
 }
