@@ -154,6 +154,19 @@ test "a worker that disconnects doesn't hold up the step" with scenarios {
   })
 }
 
+test "a worker that goes before it has reported step 1 doesn't hold up the others" with scenarios {
+  with_server("--workers 3 --timeout 2m", () => {
+    join_all(["ann", "bo", "cy"])
+    expect send("ann", "report 1 2\n") == ""
+    expect send("bo", "report 1 4\n") == ""
+    if each(true, false) { close("cy") } else { wait(2m) }
+
+    expect receive("ann") == "rate 2 1\n"
+    expect receive("bo") == "rate 2 1\n"
+    expect send("operator", "history\n") == "step 1 rate 1 loss 3 workers 2 improved\nend\n"
+  })
+}
+
 test "a worker that drops while it waits can rejoin and send its report again" with scenarios {
   with_server("", () => {
     join_all(["ann", "bo"])
