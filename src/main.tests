@@ -351,6 +351,7 @@ const model_options = "--patience 2 --cooldown 1 --factor 0.5 --floor 0.25 --thr
 // A plain version of the server with those options, written from the spec.
 data Model {
   starting_workers: Int = 1,
+  ever_joined: Set<Text> = Set(),
   live: Set<Text> = Set(),
   losses: Map<Text, Int> = Map(),
   rates: List<F64> = [1.0],
@@ -359,9 +360,15 @@ data Model {
   cooldown_left: Int = 0,
 }
 
+// Returns false if the name is taken.
+fn Model.join(edit self, name: Str) -> Bool {
+  @ever_joined.add(name)
+  @live.add(name)
+}
+
 fn Model.settle(edit self) {
   if @losses.is_empty() or @live.any(name => not @losses.has(name)) { return }
-  if @rates.size == 1 and @losses.size < @starting_workers { return }
+  if @ever_joined.size < @starting_workers { return }
   mean = F64(@losses.values().sum()) / F64(@losses.size)
   @losses.clear()
 
@@ -388,7 +395,7 @@ fn Model.fits(edit self, call: Call<Act, Text>) -> Bool {
   reply = call.result else return false
   open = @rates.size
   match call.request {
-    :join(name) => @live.add(name) and reply == "rate {open} {@rates[open - 1]}\n"
+    :join(name) => @join(name) and reply == "rate {open} {@rates[open - 1]}\n"
     :report(name, step, loss) => {
       if step == open and not @losses.has(name) { @losses[name] = loss }
       @settle()
@@ -513,7 +520,7 @@ fn Clients.is_ready(self, name: Str) -> Bool { @model.live.has(name) and not @wa
 
 fn Clients.join(edit self, name: Str) {
   open = @model.rates.size
-  if @model.live.add(name) {
+  if @model.join(name) {
     expect send(name, "join {name}\n") == "rate {open} {@model.rates[open - 1]}\n"
   } else {
     expect send("impostor", "join {name}\n") == "error name_taken\n"

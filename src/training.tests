@@ -96,3 +96,40 @@ test "the order of the reports doesn't decide a cut" {
   for index in order { run.report(workers[index], 2, reported[index]) }
   expect run.schedule.rate_for(3) == 4.0
 }
+
+type Start = join_and_stay | join_and_leave
+type Finish = report | report_and_leave | leave
+type Fates = List<(Start, Finish)> where 1 <= it.size <= 6
+
+test "once the whole job has joined, step 1 waits only for those that are still there" (
+  fates: Fates,
+) {
+  workers = List.filled_by(fates.size, i => Worker { name: "worker-{i}", session: 0 })
+  var run = Run.new(settings, fates.size), report_count = 0
+  for index, (start, _) in fates {
+    run.join(workers[index])
+    if start is :join_and_leave { run.leave(workers[index]) }
+  }
+
+  for index, (start, finish) in fates {
+    if start is :join_and_leave { continue }
+    expect run.means() == []
+    if finish is not :leave {
+      run.report(workers[index], 1, 1.0)
+      report_count += 1
+    }
+
+    if finish is not :report { run.leave(workers[index]) }
+  }
+
+  counts = run.schedule.history.map(step => step.worker_count)
+  expect counts == if report_count == 0 { [] } else { [report_count] }
+}
+
+test "a worker that joins again doesn't stand in for one that hasn't come" {
+  var run = run_with([ann], starting_workers: 2)
+  run.leave(ann)
+  run.join(Worker { ..ann, session: 9 })
+  run.report(Worker { ..ann, session: 9 }, 1, 1.0)
+  expect run.means() == []
+}
