@@ -21,7 +21,7 @@ Each has the answer that the program gives today.
 - A step's rate is decided when the step before it ends, so the step's own losses only affect later rates.
 - Each worker's loss has the same weight in the mean.
 - A loss that a worker reported still counts if it leaves before the step ends.
-- Step 1 needs `--workers` reports however many are live, so if a worker goes before it has reported, the others may wait for its replacement.
+- `--workers` counts the different names that have joined, even those that have left since.
 - A worker that joins late is waited for from the open step on.
 - A report for a step that has ended changes nothing, and gets the rate that followed that step.
 - The first finite mean is an improvement. One that's infinite or NaN never is, and counts against the patience.

@@ -14,7 +14,7 @@ A TCP server that decides the learning rate for data-parallel training workers. 
 | `--threshold` | 0.0001 | How far below the best a mean loss has to be to improve on it |
 | `--patience` | 10 | How many steps in a row without improvement bring a cut |
 | `--cooldown` | 0 | How many steps after a cut don't count against the patience |
-| `--workers` | 1 | How many workers have to report step 1. Set it to the size of your job, or the first to connect runs ahead |
+| `--workers` | 1 | How many workers have to join before step 1 can end. Set it to the size of your job, or the first to connect runs ahead |
 | `--timeout` | 10m | How long a worker may be silent before it's dropped. Set it above your slowest step |
 
 One process serves one run, and keeps it in memory only.
@@ -78,7 +78,7 @@ These are about the task that owns the schedule, for any options, any losses and
 - The rate is multiplied by the factor, as far as the floor, exactly when the last `--patience` steps had no improvement and none was in a cooldown. Two cuts are at least the cooldown plus the patience apart.
 - A step's rate depends only on the options and the mean losses of earlier steps. It's the one that the plain rule in src/plain_rule.stet gives for those.
 - Once a step's rate is decided, no later report, join or departure changes it. A request for that step's rate is always answered, with that step and that rate, and a join gets the open step's.
-- A step ends exactly when every live worker has reported it, and at least one worker has, or `--workers` for step 1. A second report under one name changes no loss, and nor does a report for a step that has ended.
+- A step ends exactly when every live worker has reported it, at least one worker has, and `--workers` different names have joined the run. A second report under one name changes no loss, and nor does a report for a step that has ended.
 - The same reports for a step give the same mean, to the last bit, in any order.
 - A join or a departure changes no other worker's place, and a request that's refused changes nothing. A live worker's report for a step that the run has reached is refused only for lack of memory.
 - A step that has ended is never changed, and a page of the history holds the steps that were asked for.

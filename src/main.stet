@@ -20,7 +20,7 @@ data Options is cli.Cli {
   threshold: Threshold = 0.0001,  // how far below the best a loss has to be to improve on it
   patience: Patience = 10,        // how many steps in a row without improvement bring a cut
   cooldown: Size = 0,             // how many steps after a cut don't count against the patience
-  workers: WorkerCount = 1,       // how many workers have to report step 1
+  workers: WorkerCount = 1,       // how many workers have to join before step 1 can end
   timeout: Timeout = 10m,         // how long a worker may be silent before it's dropped
 } where floor <= rate, "--floor is above --rate"
 

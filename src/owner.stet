@@ -6,7 +6,9 @@ import tasks
 import server/config
 import server/mailbox
 import ./schedule { Rate, Step, StepNumber }
-import ./training { Refusal, Run, Worker, keeps_rates, keeps_record, settles, with_loss }
+import ./training {
+  Refusal, Run, Worker, counts_starter, keeps_rates, keeps_record, settles, with_loss,
+}
 
 // A status names only this many of the workers that the open step is waiting for.
 const max_names_shown = 10
@@ -133,14 +135,17 @@ spec fn does_as_asked(before: Run, request: Request, after: Run) -> Bool {
   match request {
     :join(worker) => after.is_live(worker)
       and not before.live.has(worker.name)
+      and counts_starter(before, after, worker.name)
       and keeps_others(before, after, worker)
       and identical(after.schedule, before.schedule)
       and identical(after.losses, before.losses)
     :report(worker, step, loss) if step == before.schedule.open_step() => before.is_live(worker)
       and identical(after.live, before.live)
+      and identical(after.starters, before.starters)
       and settles(before.schedule, with_loss(before.losses, worker.name, loss), after)
     :leave(worker) if before.is_live(worker) => not after.live.has(worker.name)
       and keeps_others(before, after, worker)
+      and identical(after.starters, before.starters)
       and settles(before.schedule, before.losses, after)
     else => identical(after, before)
   }

@@ -97,7 +97,7 @@ fn ask(take request: Request) -> Reply {
   mailbox.call(Owner, request) catch _ { fail EndReason.draining }
 }
 
-// The wait has no limit of its own, since each worker that it depends on has one.
+// The wait has no limit of its own. Each live worker has one, and a job may take any time to start.
 fn wait_for_end(edit connection: Connection, step: StepNumber) {
   claim if succeeds { last listener.is_draining() returned false }
 

@@ -17,8 +17,10 @@ pub type Refusal = name_taken | too_many_workers | not_joined | future_step | ou
 pub type Run {
   pub readonly schedule: Schedule,
 
-  // Step 1 needs this many reports, or the first worker to connect would run ahead of the others.
+  // No step ends until this many workers have joined, or the first to connect would run ahead of
+  // the others. `starters` has the names of the first so many, whether or not they're still live.
   pub readonly starting_workers: WorkerCount,
+  pub readonly starters: Set<Text> = Set(),
 
   pub readonly live: Map<Text, u64> = Map(),   // each live worker's session, by name
   pub readonly awaited: Set<Text> = Set(),     // the live workers that haven't reported
@@ -28,8 +30,13 @@ pub type Run {
     @awaited.has(name) == (@live.has(name) and not @losses.has(name))
   }
 
+  // The run has started, or else every worker that it knows of has been counted toward that.
+  claim @has_started() or every name: Text {
+    if @live.has(name) or @losses.has(name) { @starters.has(name) }
+  }
+
   // A step never stays open once it has all that it needs.
-  claim not is_complete(@schedule, @starting_workers, @live, @losses)
+  claim not is_complete(@has_started(), @live, @losses)
 
   // A rate that has been decided never changes, whatever is reported later.
   claim every method { keeps_rates(old @schedule, @schedule) }
@@ -49,20 +56,23 @@ pub spec fn keeps_record(before: Run, after: Run) -> Bool {
     and identical(after.schedule.history[..before.schedule.history.size], before.schedule.history)
 }
 
-spec fn is_complete(
-  schedule: Schedule,
-  starting_workers: Int,
-  live: Map<Text, u64>,
-  losses: Losses,
-) -> Bool {
-  losses.count() >= (if schedule.history.is_empty() { starting_workers } else { 1 })
-    and every name, _ in live { losses.has(name) }
+// Says that a name counts toward the start once, from when it first joins, and that nothing else
+// does.
+pub spec fn counts_starter(before: Run, after: Run, name: Str) -> Bool {
+  is_new = not before.has_started() and not before.starters.has(name)
+  after.starters.size == before.starters.size + (if is_new { 1 } else { 0 }) and every other: Text {
+    after.starters.has(other) == (before.starters.has(other) or (is_new and other == name))
+  }
+}
+
+spec fn is_complete(has_started: Bool, live: Map<Text, u64>, losses: Losses) -> Bool {
+  has_started and losses.count() >= 1 and every name, _ in live { losses.has(name) }
 }
 
 // Says that `after` has ended the step with the mean of `losses` if those complete it, and that
 // otherwise it has kept them.
 pub spec fn settles(before: Schedule, losses: Losses, after: Run) -> Bool {
-  if is_complete(before, after.starting_workers, after.live, losses) {
+  if is_complete(after.has_started(), after.live, losses) {
     after.schedule.history.size == before.history.size + 1
       and after.schedule.history.last() is some(step)
       and identical(step.loss, losses.mean())
@@ -81,16 +91,19 @@ pub fn with_loss(take losses: Losses, name: Str, loss: F64) -> Losses {
 pub fn Run.new(settings: Settings, starting_workers: WorkerCount) -> Run {
   claim identical(result.schedule.settings, settings) and result.schedule.history.is_empty()
   claim result.starting_workers == starting_workers
-  claim result.live.is_empty() and result.losses.count() == 0
+  claim result.starters.is_empty() and result.live.is_empty() and result.losses.count() == 0
 
   Run { schedule: Schedule.new(settings), starting_workers }
 }
+
+pub fn Run.has_started(self) -> Bool { @starters.size >= @starting_workers }
 
 pub fn Run.is_live(self, worker: Worker) -> Bool { @live.get(worker.name) == worker.session }
 
 // The open step then waits for this worker too, unless that name has already reported it.
 pub fn Run.join(edit self, worker: Worker) fails Refusal {
   claim if succeeds { not (old @live).has(worker.name) and @is_live(worker) }
+  claim if succeeds { counts_starter(old self, self, worker.name) }
   claim if fails { identical(self, old self) }
   claim if fails {
     @live.has(worker.name) or @awaited.size + @losses.count() >= max_workers
@@ -103,12 +116,15 @@ pub fn Run.join(edit self, worker: Worker) fails Refusal {
   claim identical(@schedule, old @schedule) and identical(@losses, old @losses)
 
   if @live.has(worker.name) { fail Refusal.name_taken }
+
+  has_started = @has_started()
   if not @losses.has(worker.name) {
     if @awaited.size + @losses.count() >= max_workers { fail Refusal.too_many_workers }
     @awaited.add(worker.name)
   }
 
   @live[worker.name] = worker.session
+  if not has_started { @starters.add(worker.name) }
 }
 
 // A report for a step that has ended is accepted and ignored, so that a worker that lost its
@@ -121,20 +137,21 @@ pub fn Run.report(edit self, worker: Worker, step: StepNumber, loss: F64) fails 
     identical(self, old self)
   }
 
-  claim identical(@live, old @live)
+  claim identical(@live, old @live) and identical(@starters, old @starters)
 
   if not @is_live(worker) { fail Refusal.not_joined }
   if step > @schedule.open_step() { fail Refusal.future_step }
   if step < @schedule.open_step() { return }
 
+  has_started = @has_started()
   @losses.add(worker.name, loss)
   @awaited.swap_remove(worker.name)
-  end_step_if_complete(edit @schedule, edit @losses, edit @awaited, @live, @starting_workers)
+  end_step_if_complete(edit @schedule, edit @losses, edit @awaited, @live, has_started)
 }
 
 // A loss that the worker has already reported still counts.
 pub fn Run.leave(edit self, worker: Worker) {
-  claim not @is_live(worker)
+  claim not @is_live(worker) and identical(@starters, old @starters)
   claim if (old self).is_live(worker) {
     not @live.has(worker.name) and settles(old @schedule, old @losses, self)
   } else {
@@ -147,9 +164,10 @@ pub fn Run.leave(edit self, worker: Worker) {
 
   if not @is_live(worker) { return }
 
+  has_started = @has_started()
   @live.swap_remove(worker.name)
   @awaited.swap_remove(worker.name)
-  end_step_if_complete(edit @schedule, edit @losses, edit @awaited, @live, @starting_workers)
+  end_step_if_complete(edit @schedule, edit @losses, edit @awaited, @live, has_started)
 }
 
 // This takes a Run's fields, since the Run's claims don't hold until it has returned.
@@ -158,10 +176,9 @@ fn end_step_if_complete(
   edit losses: Losses,
   edit awaited: Set<Text>,
   live: Map<Text, u64>,
-  starting_workers: WorkerCount,
+  has_started: Bool,
 ) {
-  needed = if schedule.open_step() == 1 { starting_workers } else { 1 }
-  if not awaited.is_empty() or losses.count() < needed { return }
+  if not has_started or not awaited.is_empty() or losses.count() == 0 { return }
 
   schedule.end_step(losses.mean(), losses.count())
   losses = Losses.new()
