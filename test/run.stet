@@ -16,6 +16,7 @@ fn main() {
   port = settings.port("PORT") else panic("PORT isn't set")
   check_many_workers(port)
   check_longest_run(port)
+  check_crowd_near_limit(port)
   check_broken_connections(port)
   check_full_listener(port)
 }
@@ -147,15 +148,55 @@ fn report_until_full(worker: net.Conn) -> Int {
     if lines.line() == "error out_of_memory" { return step - 2 }
     if lines.line() != "rate {step} 1" { panic("wrong: {lines.line().utf8_lossy()}") }
 
-    // Reports go a batch at a time, which is much faster than waiting for each reply.
-    if step % batch_size == 1 {
-      worker.add(List.filled_by(batch_size, i => "report {step + i} {-step - i}\n").join(""))
-    }
-
+    if step % batch_size == 1 { worker.add(reports_from(step)) }
     step += 1
   }
 
   panic("the connection ended with no error")
+}
+
+// Reports go a batch at a time, which is much faster than waiting for each reply.
+fn reports_from(step: Int) -> Text {
+  List.filled_by(batch_size, i => "report {step + i} {-step - i}\n").join("")
+}
+
+// Operators take memory too. With the history nearly full, another comes between the two workers'
+// reports for each step, until there's room for the first report but not for the second.
+fn check_crowd_near_limit(port: net.Port) {
+  var most_steps = 0
+  with_server(port, "", "20M", () => {
+    most_steps = report_until_full(net.connect("127.0.0.1", port))
+  })
+
+  with_server(port, "", "20M", () => {
+    ann = join(port, "ann")
+    var step = 1
+    while step < most_steps - 10_000 {
+      ann.add(reports_from(step))
+      expect_lines(ann, List.filled_by(batch_size, i => "rate {step + i + 1} 1"))
+      step += batch_size
+    }
+
+    bo = connect_and_send(port, "join bo\n")
+    expect_lines(bo, ["rate {step} 1"])
+
+    var crowd = List<net.Conn>()
+    loop {
+      ann.add("report {step} {-step}\n")
+      operator = connect_and_send(port, "status\n")
+      if not read_line(operator).starts_with("status ") { panic("an operator was turned away") }
+      crowd.push(operator)
+
+      bo.add("report {step} {-step}\n")
+      (to_ann, to_bo) = (read_line(ann), read_line(bo))
+      if to_ann != to_bo {
+        panic("at step {step}, ann got `{to_ann}` and bo got `{to_bo}`")
+      }
+
+      if to_ann == "error out_of_memory" { break }
+      step += 1
+    }
+  })
 }
 
 // A simulated connection can only be closed. A real one can also be reset, or closed one way.
@@ -215,4 +256,10 @@ fn expect_lines(client: net.Conn, expected: [Text]) {
       panic("expected {line}, and got {lines.line().utf8_lossy()}")
     }
   }
+}
+
+fn read_line(client: net.Conn) -> Text {
+  var lines = streams.LineReader.new(2048)
+  if not client.next_line(edit lines) { panic("the connection ended") }
+  lines.line().utf8_lossy()
 }
