@@ -97,6 +97,9 @@ fn answer(edit run: Run, request: Request) -> Reply fails Refusal {
   claim if fails { identical(run, old run) }
   claim if succeeds { does_as_asked(old run, request, run) }
 
+  // A refused worker is dropped, so the others' losses would then end the step without its own.
+  claim if fails Refusal.out_of_memory { run.losses.count() == 0 }
+
   // A request is never refused without a cause.
   claim if fails {
     match request {

@@ -196,6 +196,12 @@ fn check_crowd_near_limit(port: net.Port) {
       if to_ann == "error out_of_memory" { break }
       step += 1
     }
+
+    // Now there's room again, but the step mustn't end without the workers that were refused.
+    crowd.clear()
+    _ = tasks.sleep(500ms)
+    cy = connect_and_send(port, "join cy\nreport {step} 0\n")
+    expect_lines(cy, ["rate {step} 1", "error out_of_memory"])
   })
 }
 
