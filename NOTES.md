@@ -31,5 +31,6 @@ Each has the answer that the program gives today.
 - Any input restarts a worker's `--timeout`, even part of a line, so `status` can be a heartbeat in a long step. The time doesn't run while it waits for the others.
 - A worker that stops reading a long reply is dropped after `--timeout` too, with no error line.
 - A worker that closes its sending side while it waits has left, and gets no rate.
+- When memory runs short, a step that already has a loss is finished. Every report for the next is refused, even if memory is freed later, and the history can still be read.
 - Once a shutdown has begun, every report is answered `error stopping`, unless it's refused for another reason.
 - A name stays taken until its connection ends or times out. If a worker's machine dies, its replacement may have to wait for that.

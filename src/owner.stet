@@ -7,7 +7,7 @@ import server/config
 import server/mailbox
 import ./schedule { Rate, Step, StepNumber }
 import ./training {
-  Refusal, Run, Worker, counts_starter, keeps_rates, keeps_record, settles, with_loss,
+  Refusal, Run, Worker, counts_starter, keeps_rates, keeps_record, settles, stays_full, with_loss,
 }
 
 // A status names only this many of the workers that the open step is waiting for.
@@ -61,7 +61,10 @@ fn StepCounter.publish(edit self, count: Size) {
 
 // Answers requests until the task is canceled.
 pub fn serve(take run: Run) {
+  claim before Run.mark_full(_) { last has_room(_) returned false }
+
   mailbox.serve(Owner, request => {
+    if request is :report(_, _, _) and not has_room(run) { run.mark_full() }
     reply = answer(edit run, request) catch refusal { Reply.refused(refusal) }
     Progress.publish(run.schedule.history.size)
     reply
@@ -98,7 +101,8 @@ fn answer(edit run: Run, request: Request) -> Reply fails Refusal {
   claim if succeeds { does_as_asked(old run, request, run) }
 
   // A refused worker is dropped, so the others' losses would then end the step without its own.
-  claim if fails Refusal.out_of_memory { run.losses.count() == 0 }
+  claim if fails Refusal.out_of_memory { run.is_full and run.losses.count() == 0 }
+  claim stays_full(old run, run) and run.is_full == old run.is_full
 
   // A request is never refused without a cause.
   claim if fails {
@@ -107,7 +111,7 @@ fn answer(edit run: Run, request: Request) -> Reply fails Refusal {
         run.live.has(worker.name) or run.awaited.size + run.losses.count() >= training.max_workers
       :report(worker, step, _) => not run.is_live(worker)
         or step > run.schedule.open_step()
-        or (step == run.schedule.open_step() and has_room returned false)
+        or (step == run.schedule.open_step() and run.is_full)
       :rate(step) => step > run.schedule.open_step()
       :leave(_) | :status | :history(_, _) => false
     }
@@ -119,7 +123,6 @@ fn answer(edit run: Run, request: Request) -> Reply fails Refusal {
       :rate(run.schedule.open_step(), run.schedule.rate)
     }
     :report(worker, step, loss) => {
-      if step == run.schedule.open_step() and not has_room(run) { fail Refusal.out_of_memory }
       run.report(worker, step, loss)
       :done
     }

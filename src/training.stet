@@ -25,6 +25,8 @@ pub type Run {
   pub readonly live: Map<Text, u64> = Map(),   // each live worker's session, by name
   pub readonly awaited: Set<Text> = Set(),     // the live workers that haven't reported
   pub readonly losses: Losses = Losses.new(),  // for the open step
+
+  pub readonly is_full: Bool = false,  // There's no memory for another step.
 }
   claim every name: Text {
     @awaited.has(name) == (@live.has(name) and not @losses.has(name))
@@ -37,6 +39,11 @@ pub type Run {
 
   // A step never stays open once it has all that it needs.
   claim not is_complete(@has_started(), @live, @losses)
+
+  // A run only stops for lack of memory between steps, and then for good. So no step ends without
+  // the loss of a worker that was refused.
+  claim if @is_full { @losses.count() == 0 }
+  claim every method { stays_full(old self, self) }
 
   // A rate that has been decided never changes, whatever is reported later.
   claim every method { keeps_rates(old @schedule, @schedule) }
@@ -54,6 +61,10 @@ pub spec fn keeps_record(before: Run, after: Run) -> Bool {
     and after.starting_workers == before.starting_workers
     and before.schedule.history.size <= after.schedule.history.size
     and identical(after.schedule.history[..before.schedule.history.size], before.schedule.history)
+}
+
+pub spec fn stays_full(before: Run, after: Run) -> Bool {
+  if before.is_full { after.is_full and identical(after.schedule, before.schedule) }
 }
 
 // Says that a name counts toward the start once, from when it first joins, and that nothing else
@@ -90,7 +101,7 @@ pub fn with_loss(take losses: Losses, name: Str, loss: F64) -> Losses {
 
 pub fn Run.new(settings: Settings, starting_workers: WorkerCount) -> Run {
   claim identical(result.schedule.settings, settings) and result.schedule.history.is_empty()
-  claim result.starting_workers == starting_workers
+  claim result.starting_workers == starting_workers and not result.is_full
   claim result.starters.is_empty() and result.live.is_empty() and result.losses.count() == 0
 
   Run { schedule: Schedule.new(settings), starting_workers }
@@ -114,6 +125,7 @@ pub fn Run.join(edit self, worker: Worker) fails Refusal {
   }
 
   claim identical(@schedule, old @schedule) and identical(@losses, old @losses)
+  claim @is_full == old @is_full
 
   if @live.has(worker.name) { fail Refusal.name_taken }
 
@@ -130,18 +142,24 @@ pub fn Run.join(edit self, worker: Worker) fails Refusal {
 // A report for a step that has ended is accepted and ignored, so that a worker that lost its
 // connection can safely send its last one again.
 pub fn Run.report(edit self, worker: Worker, step: StepNumber, loss: F64) fails Refusal {
-  claim succeeds == ((old self).is_live(worker) and step <= (old @schedule).open_step())
-  claim if succeeds and step == (old @schedule).open_step() {
+  spec open_step = (old @schedule).open_step()
+  claim succeeds
+    == ((old self).is_live(worker)
+      and (step < open_step or (step == open_step and not old @is_full)))
+  claim if fails Refusal.out_of_memory { @is_full }
+  claim if succeeds and step == open_step {
     settles(old @schedule, with_loss(old @losses, worker.name, loss), self)
   } else {
     identical(self, old self)
   }
 
   claim identical(@live, old @live) and identical(@starters, old @starters)
+  claim @is_full == old @is_full
 
   if not @is_live(worker) { fail Refusal.not_joined }
   if step > @schedule.open_step() { fail Refusal.future_step }
   if step < @schedule.open_step() { return }
+  if @is_full { fail Refusal.out_of_memory }
 
   has_started = @has_started()
   @losses.add(worker.name, loss)
@@ -152,6 +170,7 @@ pub fn Run.report(edit self, worker: Worker, step: StepNumber, loss: F64) fails 
 // A loss that the worker has already reported still counts.
 pub fn Run.leave(edit self, worker: Worker) {
   claim not @is_live(worker) and identical(@starters, old @starters)
+  claim @is_full == old @is_full
   claim if (old self).is_live(worker) {
     not @live.has(worker.name) and settles(old @schedule, old @losses, self)
   } else {
@@ -168,6 +187,15 @@ pub fn Run.leave(edit self, worker: Worker) {
   @live.swap_remove(worker.name)
   @awaited.swap_remove(worker.name)
   end_step_if_complete(edit @schedule, edit @losses, edit @awaited, @live, has_started)
+}
+
+// This does nothing in a step that already has a loss, so that the rest of its reports are taken.
+pub fn Run.mark_full(edit self) {
+  claim @is_full == ((old @losses).count() == 0)
+  claim identical(@schedule, old @schedule) and identical(@losses, old @losses)
+  claim identical(@live, old @live) and identical(@starters, old @starters)
+
+  if @losses.count() == 0 { @is_full = true }
 }
 
 // This takes a Run's fields, since the Run's claims don't hold until it has returned.

@@ -85,6 +85,20 @@ test "workers that reported and left count toward the limit, and may come back" 
   expect run.join(bo) succeeds
 }
 
+test "a run that's short of memory finishes the step that it has begun, and takes no other" {
+  var run = run_with([ann, bo])
+  run.report(ann, 1, 1.0)
+  run.mark_full()
+  run.report(bo, 1, 3.0)
+
+  run.mark_full()
+  expect run.report(ann, 2, 1.0) fails :out_of_memory
+  run.leave(ann)
+  expect run.report(bo, 2, 3.0) fails :out_of_memory
+  expect run.report(bo, 1, 3.0) succeeds
+  expect run.means() == [2.0]
+}
+
 test "the order of the reports doesn't decide a cut" {
   workers = [ann, bo, cy]
   reported = [0.1, 0.2, 0.3]
