@@ -327,6 +327,24 @@ test "a report that comes after a shutdown has dropped the others gets no rate" 
   })
 }
 
+test "a join that comes after a shutdown has dropped a worker gets no rate that left it out"
+    with scenarios {
+  with_server("--patience 1", () => {
+    expect send("ann", "join ann\nreport 1 5\n") == "rate 1 1\nrate 2 1\n"
+    expect send("bo", "join bo\n") == "rate 2 1\n"
+    expect send("ann", "report 2 6\n") == ""
+    expect send("cy", "join cy") == ""  // A shutdown waits for the rest of this line.
+    _ = tasks.all(
+      () => send_sigterm(),
+      () => {
+        wait(100ms)
+        expect send("bo", "status\n").ends_with("error stopping\n")
+        expect send("cy", "\n") == "rate 2 1\nerror stopping\n"
+      },
+    )
+  })
+}
+
 test "after a restart, a worker can't carry on with the old run" with scenarios {
   with_server("", () => {
     expect send("ann", "join ann\nreport 1 2\n") == "rate 1 1\nrate 2 1\n"
