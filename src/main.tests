@@ -327,19 +327,30 @@ test "a report that comes after a shutdown has dropped the others gets no rate" 
   })
 }
 
-test "a join that comes after a shutdown has dropped a worker gets no rate that left it out"
-    with scenarios {
+test "no command sees a step end because a worker went during a shutdown" with scenarios {
+  (command, reply) = each(
+    ("join cy", "rate 2 1\n"),
+    ("status", "status step 2 rate 1 best 5 live 2 reported 1 awaiting bo\n"),
+    ("history 2", "end\n"),
+  )
+  closes_itself = each(false, true)
   with_server("--patience 1", () => {
     expect send("ann", "join ann\nreport 1 5\n") == "rate 1 1\nrate 2 1\n"
     expect send("bo", "join bo\n") == "rate 2 1\n"
     expect send("ann", "report 2 6\n") == ""
-    expect send("cy", "join cy") == ""  // A shutdown waits for the rest of this line.
+    expect send("cy", command) == ""  // A shutdown waits for the rest of this line.
     _ = tasks.all(
       () => send_sigterm(),
       () => {
         wait(100ms)
-        expect send("bo", "status\n").ends_with("error stopping\n")
-        expect send("cy", "\n") == "rate 2 1\nerror stopping\n"
+        if closes_itself {
+          close("bo")
+          wait(100ms)
+        } else {
+          expect send("bo", "status\n").ends_with("error stopping\n")
+        }
+
+        expect send("cy", "\n") == "{reply}error stopping\n"
       },
     )
   })
