@@ -32,5 +32,5 @@ Each has the answer that the program gives today.
 - A worker that stops reading a long reply is dropped after `--timeout` too, with no error line.
 - A worker that closes its sending side while it waits has left, and gets no rate.
 - When memory runs short, a step that already has a loss is finished. Every report for the next is refused, even if memory is freed later, and the history can still be read.
-- Once a shutdown has begun, every report is answered `error stopping`, unless it's refused for another reason.
+- Once a shutdown has begun, every report is answered `error stopping`, unless it's refused for another reason. A worker that goes after that still counts as live, so no step ends without it.
 - A name stays taken until its connection ends or times out. If a worker's machine dies, its replacement may have to wait for that.

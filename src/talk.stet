@@ -22,6 +22,9 @@ pub const options: listener.Options = listener.Options {
 unique type Member { worker: Worker } cleanup leave(worker)
 
 fn leave(worker: Worker) {
+  // A shutdown drops every worker, and that mustn't end the step with only some of its losses.
+  if listener.is_draining() { return }
+
   // If this fails, the server is stopping, and nobody is left to hold up.
   _ = ask(:leave(worker)) catch _ { return }
 }
@@ -112,7 +115,7 @@ fn wait_for_end(edit connection: Connection, step: StepNumber) {
     if waited is :peer_closed { fail EndReason.closed }
   }
 
-  // A shutdown drops the workers that haven't reported, so the step may have ended without them.
+  // Once a shutdown has begun, no report gets a rate, even if its step has ended.
   if listener.is_draining() { fail EndReason.draining }
 }
 
