@@ -53,9 +53,12 @@ fn check_many_workers(port: net.Port) {
 
     for worker in 0..worker_count {
       if not workers.add(worker, net.connect("127.0.0.1", port)) { panic("no room for a worker") }
-      send(edit workers, worker, "join {worker.zero_pad(128)}\n")
+
+      // The names come in no order, and differ only at their ends.
+      send(edit workers, worker, "join {(worker * 7919 % worker_count).zero_pad(128)}\n")
     }
 
+    began = Clock.monotonic()
     var steps = List.filled(worker_count, 1), unread = List.filled(worker_count, List<u8>())
     var finished = 0
     while finished < worker_count {
@@ -80,10 +83,32 @@ fn check_many_workers(port: net.Port) {
       }
     }
 
+    check_heartbeats(edit workers, Clock.monotonic() - began)
     check_means(port)
     expect_lines(connect_and_send(port, "join extra\n"), ["error too_many_workers"])
     check_mass_exit(port, edit workers)
   })
+}
+
+// Every worker asks for the status at once. That's no more lines than a step has, so it has to be
+// quicker than all the steps were together.
+fn check_heartbeats(edit workers: Conns<Int>, time_for_steps: Duration) {
+  began = Clock.monotonic()
+  for worker in 0..worker_count { send(edit workers, worker, "status\n") }
+
+  var answered = 0
+  while answered < worker_count {
+    workers.wait()
+    while workers.next() is some(event) {
+      :data(_, bytes) = event else panic("a worker's connection ended")
+      if bytes.ends_with("\n") { answered += 1 }
+    }
+  }
+
+  taken = Clock.monotonic() - began
+  if taken > time_for_steps {
+    panic("statuses took {taken}, and the steps {time_for_steps}")
+  }
 }
 
 fn check_means(port: net.Port) {
