@@ -107,8 +107,8 @@ fn answer(edit run: Run, request: Request) -> Reply fails Refusal {
   // A request is never refused without a cause.
   claim if fails {
     match request {
-      :join(worker) =>
-        run.live.has(worker.name) or run.awaited.size + run.losses.count() >= training.max_workers
+      :join(worker) => run.live.has(worker.name)
+        or run.awaited.count() + run.losses.count() >= training.max_workers
       :report(worker, step, _) => not run.is_live(worker)
         or step > run.schedule.open_step()
         or (step == run.schedule.open_step() and run.is_full)
@@ -176,7 +176,7 @@ fn status_of(run: Run) -> Status {
     best: run.schedule.best,
     live_count: run.live.size,
     report_count: run.losses.count(),
-    awaited: copy run.awaited.keys().sorted().first_items(max_names_shown),
+    awaited: run.awaited.first(max_names_shown),
   }
 }
 

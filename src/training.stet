@@ -2,6 +2,7 @@
 must only panic explicitly  // The owner runs this, and a panic there would end the server.
 
 import ./losses { Losses }
+import ./names { Names }
 import ./schedule { Schedule, Settings, StepNumber }
 
 // The most workers in one step, including those that reported it and then left.
@@ -23,7 +24,7 @@ pub type Run {
   pub readonly starters: Set<Text> = Set(),
 
   pub readonly live: Map<Text, u64> = Map(),   // each live worker's session, by name
-  pub readonly awaited: Set<Text> = Set(),     // the live workers that haven't reported
+  pub readonly awaited: Names = Names.new(),   // the live workers that haven't reported
   pub readonly losses: Losses = Losses.new(),  // for the open step
 
   pub readonly is_full: Bool = false,  // There's no memory for another step.
@@ -117,7 +118,7 @@ pub fn Run.join(edit self, worker: Worker) fails Refusal {
   claim if succeeds { counts_starter(old self, self, worker.name) }
   claim if fails { identical(self, old self) }
   claim if fails {
-    @live.has(worker.name) or @awaited.size + @losses.count() >= max_workers
+    @live.has(worker.name) or @awaited.count() + @losses.count() >= max_workers
   }
 
   claim every name: Text {
@@ -131,7 +132,7 @@ pub fn Run.join(edit self, worker: Worker) fails Refusal {
 
   has_started = @has_started()
   if not @losses.has(worker.name) {
-    if @awaited.size + @losses.count() >= max_workers { fail Refusal.too_many_workers }
+    if @awaited.count() + @losses.count() >= max_workers { fail Refusal.too_many_workers }
     @awaited.add(worker.name)
   }
 
@@ -163,7 +164,7 @@ pub fn Run.report(edit self, worker: Worker, step: StepNumber, loss: F64) fails 
 
   has_started = @has_started()
   @losses.add(worker.name, loss)
-  @awaited.swap_remove(worker.name)
+  @awaited.remove(worker.name)
   end_step_if_complete(edit @schedule, edit @losses, edit @awaited, @live, has_started)
 }
 
@@ -185,7 +186,7 @@ pub fn Run.leave(edit self, worker: Worker) {
 
   has_started = @has_started()
   @live.swap_remove(worker.name)
-  @awaited.swap_remove(worker.name)
+  @awaited.remove(worker.name)
   end_step_if_complete(edit @schedule, edit @losses, edit @awaited, @live, has_started)
 }
 
@@ -202,7 +203,7 @@ pub fn Run.mark_full(edit self) {
 fn end_step_if_complete(
   edit schedule: Schedule,
   edit losses: Losses,
-  edit awaited: Set<Text>,
+  edit awaited: Names,
   live: Map<Text, u64>,
   has_started: Bool,
 ) {
@@ -210,5 +211,5 @@ fn end_step_if_complete(
 
   schedule.end_step(losses.mean(), losses.count())
   losses = Losses.new()
-  awaited = Set.of(live.keys())
+  awaited = Names.of(live.keys())
 }

@@ -25,7 +25,7 @@ test "a step ends with the mean, once every live worker has reported" {
   run.report(ann, 1, 1.0)
   expect run.means() == []
   run.report(bo, 1, 3.0)
-  expect run.means() == [2.0] and run.awaited.size == 2
+  expect run.means() == [2.0] and run.awaited.count() == 2
 }
 
 test "only step 1 waits for the starting number of workers" {
