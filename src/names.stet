@@ -16,11 +16,7 @@ pub fn Names.of(names: [Text]) -> Names {
   claim every name: Text { result.has(name) == names.has(name) }
 
   var all = Names.new()
-  for index, name in names {
-    invariant every other: Text { all.has(other) == names[..index].has(other) }
-
-    all.add(name)
-  }
+  for name in names { all.add(name) }
 
   all
 }
