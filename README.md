@@ -57,7 +57,7 @@ After the worker above, `history` gives:
 
 A step in a cooldown that doesn't improve is `cooling`.
 
-A worker leaves by closing its connection. If it loses the connection, it can join again under the same name and repeat its last report, which is never counted twice.
+A worker leaves by closing its connection. If it loses the connection, it can join again under the same name and repeat its last report, which is never counted twice. It gets `name_taken` until the server has seen the old connection end, so it should try again.
 
 Any other reply is `error WORD`, and the server then closes the connection:
 
@@ -75,14 +75,15 @@ Any other reply is `error WORD`, and the server then closes the connection:
 ## What's proved
 These are about the task that owns the schedule, for any options, any losses and any requests.
 - The rate never rises, and never goes below the floor.
-- The rate is multiplied by the factor, as far as the floor, exactly when the last `--patience` steps had no improvement and none was in a cooldown. Two cuts are at least the cooldown plus the patience apart.
+- The rate is multiplied by the factor, as far as the floor, exactly when `--patience` steps in a row have had no improvement, not counting those up to the end of the latest cut's cooldown. Two cuts are at least the cooldown plus the patience apart.
 - A step's rate depends only on the options and the mean losses of earlier steps. It's the one that the plain rule in src/plain_rule.stet gives for those.
 - Once a step's rate is decided, no later report, join or departure changes it. A request for that step's rate is always answered, with that step and that rate, and a join gets the open step's.
 - A step ends exactly when every live worker has reported it, at least one worker has, and `--workers` different names have joined the run. A second report under one name changes no loss, and nor does a report for a step that has ended.
 - The same reports for a step give the same mean, to the last bit, in any order.
-- A join or a departure changes no other worker's place, and a request that's refused changes nothing. A live worker's report for a step that the run has reached is refused only for lack of memory.
+- A join or a departure never drops another worker or changes a reported loss, and a request that's refused changes nothing.
+- A live worker's report for a step that the run has reached is refused only for lack of memory. Then nobody's loss has been taken for that step, and no more steps end. Telling when memory is short is only tested.
 - A step that has ended is never changed, and a page of the history holds the steps that were asked for.
-- No index or number goes out of range in the code that answers a request.
+- No index or number goes out of range as that task answers a request.
 
 One thing is proved about a connection: once a `report` has been parsed, its step and loss go to that task unchanged, and the only rate that's asked for is the next step's.
 
@@ -92,7 +93,8 @@ The proofs stop there. They cover each request by itself, and say nothing of the
 - That the mean is the average of the losses.
 - The options: their defaults, and that they reach the schedule. Their ranges are checked when the server starts.
 - The loop that hands each request to the one run, and each reply to its connection.
-- The protocol: reading commands, the error words, and writing rates, the status and the history, whose numbers read back exactly. Also that the history's pages join up, and which steps it calls `cooling` and which `stalled`.
+- The protocol: reading commands, the error words, and writing rates, the status and the history, whose numbers read back exactly. Also that the history's pages join up, which steps it calls `cooling` and which `stalled`, and the counts and names in the status.
 - That a worker which disconnects, falls silent or stops reading stops being live, and that waiting workers are woken.
 - That workers which drop out, come back and repeat their reports are told just what a plain model says, and that what concurrent workers are told fits some order of their calls in that model.
-- Shutdown, and the built server with 10,000 workers, with a full history and with no room for another connection.
+- Shutdown, and that it ends no step by dropping workers.
+- The built server with 10,000 workers and their heartbeats, with a full history and with no room for another connection.
