@@ -43,6 +43,7 @@ A command is one line. Steps are numbered from 1.
 | Command | Reply |
 |-|-|
 | `join NAME` | `rate STEP RATE`, for the step to run now. A name is up to 128 printable ASCII characters, with no spaces |
+| `join NAME STEP` | The same, but for STEP, which may be the open step or one that has ended |
 | `report STEP LOSS` | `rate STEP+1 RATE`, once that step has ended. The loss is a decimal number, `inf` or `nan` |
 | `status` | The open step, as in `status step 5 rate 0.05 best 0.5 live 2 reported 1 awaiting bo`. It names up to ten workers |
 | `history` or `history STEP` | A line for each step that has ended, from step 1 or from STEP, and then `end` |

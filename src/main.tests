@@ -198,6 +198,30 @@ test "a worker that comes back several steps late gets the rate that followed ea
   })
 }
 
+test "a worker that joins at a checkpoint replays the same rates, and is waited for"
+    with scenarios {
+  with_server("--patience 1 --factor 0.5", () => {
+    expect send("ann", "join ann\nreport 1 2\nreport 2 2\nreport 3 2\n")
+      == "rate 1 1\nrate 2 1\nrate 3 0.5\nrate 4 0.25\n"
+    expect send("bo", "join bo 2\n") == "rate 2 1\n"
+    expect send("ann", "report 4 2\n") == ""
+    expect send("bo", "report 2 0\nreport 3 0\nreport 4 2\n")
+      == "rate 3 0.5\nrate 4 0.25\nrate 5 0.125\n"
+    expect receive("ann") == "rate 5 0.125\n"
+  })
+}
+
+test "a join at a step that the run hasn't reached isn't counted" with scenarios {
+  with_server("--workers 2", () => {
+    expect send("early", "join ann 11\n") == "error future_step\n"
+    expect send("bo", "join bo 1\n") == "rate 1 1\n"
+    expect send("bo", "report 1 3\n") == ""
+    expect send("ann", "join ann 1\n") == "rate 1 1\n"
+    expect send("ann", "report 1 5\n") == "rate 2 1\n"
+    expect receive("bo") == "rate 2 1\n"
+  })
+}
+
 test "the history has a line for each step that has ended" with scenarios {
   with_server("--patience 2 --cooldown 1 --factor 0.5", () => {
     expect send("operator", "history\n") == "end\n"
@@ -236,6 +260,9 @@ test "a history of several pages has each step once" with scenarios {
 test "an error closes that connection, and leaves the other workers alone" with scenarios {
   (lines, replies) = each(
     ("join ann\n", "error name_taken\n"),
+    ("join ann 1\n", "error name_taken\n"),
+    ("join ann 2\n", "error future_step\n"),
+    ("join bo\njoin bo 2\n", "rate 1 1\nerror already_joined\n"),
     ("report 1 2\n", "error not_joined\n"),
     ("join bo\njoin cy\n", "rate 1 1\nerror already_joined\n"),
     ("join bo\nreport 9223372036854775807 2\n", "rate 1 1\nerror future_step\n"),

@@ -21,7 +21,7 @@ const bytes_per_step = 32  // at most, in the history
 pub shared port Owner = mailbox.Mailbox<Request, Reply>
 
 pub type Request =
-  | join(Worker)
+  | join(Worker, step: StepNumber?)  // With no step, it starts at the open one.
   | report(Worker, step: StepNumber, loss: F64)
   | leave(Worker)
   | rate(StepNumber)
@@ -84,8 +84,12 @@ fn answer(edit run: Run, request: Request) -> Reply fails Refusal {
     }
   }
 
-  claim if request is :join(_) and succeeds {
-    result is :rate(step, _) and step == run.schedule.open_step()
+  claim if request is :join(_, asked) and succeeds {
+    result is :rate(step, _) and step == (asked else run.schedule.open_step())
+  }
+
+  claim if request is :join(_, some(asked)) and asked > (old run).schedule.open_step() {
+    fails Refusal.future_step
   }
 
   claim if request is :history(first, last) {
@@ -107,7 +111,8 @@ fn answer(edit run: Run, request: Request) -> Reply fails Refusal {
   // A request is never refused without a cause.
   claim if fails {
     match request {
-      :join(worker) => run.live.has(worker.name)
+      :join(worker, step) => run.live.has(worker.name)
+        or (step is some(asked) and asked > run.schedule.open_step())
         or run.awaited.count() + run.losses.count() >= training.max_workers
       :report(worker, step, _) => not run.is_live(worker)
         or step > run.schedule.open_step()
@@ -118,9 +123,11 @@ fn answer(edit run: Run, request: Request) -> Reply fails Refusal {
   }
 
   match request {
-    :join(worker) => {
+    :join(worker, asked) => {
+      step = asked else run.schedule.open_step()
+      rate = run.schedule.rate_for(step) else fail Refusal.future_step
       run.join(worker)
-      :rate(run.schedule.open_step(), run.schedule.rate)
+      :rate(step, rate)
     }
     :report(worker, step, loss) => {
       run.report(worker, step, loss)
@@ -139,7 +146,7 @@ fn answer(edit run: Run, request: Request) -> Reply fails Refusal {
 // Says that the request did what it asks for, and nothing else.
 spec fn does_as_asked(before: Run, request: Request, after: Run) -> Bool {
   match request {
-    :join(worker) => after.is_live(worker)
+    :join(worker, _) => after.is_live(worker)
       and not before.live.has(worker.name)
       and counts_starter(before, after, worker.name)
       and keeps_others(before, after, worker)

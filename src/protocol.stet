@@ -8,14 +8,15 @@ const max_name_size = 128
 pub const end_of_history = "end\n"
 
 pub type Command =
-  | join(name: Text)
+  | join(name: Text, step: StepNumber?)
   | report(step: StepNumber, loss: F64)
   | status
   | history(first: StepNumber)
 
 pub fn parse(line: [u8]) -> Command? {
   match (try line.utf8()).words().list() {
-    ["join", name] if is_name(name) => :join(name)
+    ["join", name] if is_name(name) => :join(name, none)
+    ["join", name, step] if is_name(name) => :join(name, try parse_step(step))
     ["report", step, loss] => :report(try parse_step(step), try parse_loss(loss))
     ["status"] => :status
     ["history"] => :history(1)

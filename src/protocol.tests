@@ -1,6 +1,7 @@
 import ./schedule { Rate }
 
-expect parse("join host-3:0") == :join("host-3:0")
+expect parse("join host-3:0") == :join("host-3:0", none)
+expect parse("join ann 012") == :join("ann", 12)
 expect parse("report 12 1.5e-05") == :report(12, 0.000015)
 expect parse("report 1 -2") == :report(1, -2.0)
 expect parse("report 1 inf") == :report(1, F64.infinity())
@@ -13,6 +14,11 @@ test "anything else isn't a command" {
     "",
     "join",
     "join a b",
+    "join a 0",
+    "join a +1",
+    "join a 9223372036854775808",
+    "join a 1 2",
+    "join a\u{1b} 1",
     "join a\u{1b}",
     "join {"a".repeat(129)}",
     "report 0 1",
@@ -28,7 +34,7 @@ test "anything else isn't a command" {
 test "a name may hold any printable ASCII character but a space, and no other" {
   for code in 0..=255 {
     name = "a{Char(u8(code))}b"
-    expect (parse("join {name}") == :join(name)) == (33 <= code <= 126)
+    expect (parse("join {name}") == :join(name, none)) == (33 <= code <= 126)
   }
 }
 

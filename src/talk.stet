@@ -50,7 +50,7 @@ fn serve_commands(edit connection: Connection, worker_timeout: Duration) {
     connection.mark_idle()  // A shutdown doesn't wait for a connection that is between requests.
     line = connection.read_line(protocol.max_line_size)
     match protocol.parse(line) else fail Rejection { word: "bad_command" } {
-      :join(name) => {
+      :join(name, step) => {
         if member is not none { fail Rejection { word: "already_joined" } }
 
         // The Member comes first, since this task could be stopped just after the owner has acted.
@@ -58,7 +58,7 @@ fn serve_commands(edit connection: Connection, worker_timeout: Duration) {
         member = Member { worker }
         connection.idle_timeout = worker_timeout
         connection.write_timeout = worker_timeout  // It may also hang with a reply unread.
-        relay(edit connection, :join(worker))
+        relay(edit connection, :join(worker, step))
       }
       :report(step, loss) => {
         worker = member?.worker else fail Rejection { word: "not_joined" }
@@ -74,7 +74,7 @@ fn serve_commands(edit connection: Connection, worker_timeout: Duration) {
 
 spec fn is_made_for(request: Request, command: Command) -> Bool {
   match command {
-    :join(name) => request is :join(worker) and worker.name == name
+    :join(name, step) => request is :join(worker, asked) and worker.name == name and asked == step
     :report(step, loss) => match request {
       :report(_, reported_step, reported_loss) =>
         reported_step == step and identical(reported_loss, loss)
