@@ -16,8 +16,9 @@ A TCP server that decides the learning rate for data-parallel training workers. 
 | `--cooldown` | 0 | How many steps after a cut don't count against the patience |
 | `--workers` | 1 | How many workers have to join before step 1 can end. Set it to the size of your job, or the first to connect runs ahead |
 | `--timeout` | 10m | How long a worker may be silent before it's dropped. Set it above your slowest step |
+| `--data` | | The folder that keeps the run through a restart. It's created if it's missing |
 
-One process serves one run, and keeps it in memory only.
+One process serves one run. Without `--data`, nothing is saved, and a restart begins a new run.
 
 ## A worker
 ```python

@@ -2,10 +2,12 @@
 import cli
 import net
 import tasks
+import server/config
 import server/listener
 import server/mailbox
+import ./journal { Journal }
 import ./owner { Owner, Progress, StepCounter }
-import ./schedule { Factor, Patience, Rate, Settings, Threshold }
+import ./schedule { Factor, Patience, Rate, Schedule, Settings, Threshold }
 import ./talk
 import ./training { Run, WorkerCount }
 
@@ -20,8 +22,9 @@ data Options is cli.Cli {
   threshold: Threshold = 0.0001,  // how far below the best a loss has to be to improve on it
   patience: Patience = 10,        // how many steps in a row without improvement bring a cut
   cooldown: Size = 0,             // how many steps after a cut don't count against the patience
-  workers: WorkerCount = 1,       // how many workers have to join before step 1 can end
+  workers: WorkerCount = 1,       // how many workers have to join before a step can end
   timeout: Timeout = 10m,         // how long a worker may be silent before it's dropped
+  data: cli.File?,                // the folder that keeps the run through a restart
 } where floor <= rate, "--floor is above --rate"
 
 fn Options.settings(self) -> Settings {
@@ -35,19 +38,34 @@ fn Options.settings(self) -> Settings {
   }
 }
 
+fn open_run(options: Options) -> (Journal?, Schedule) {
+  folder = options.data?.path() else return (none, Schedule.new(options.settings()))
+  (opened, restored) = journal.open(folder, options.settings()) catch e {
+    fail config.exit_error(1, "can't keep the run in {folder}: {e}")
+  }
+
+  (opened, restored)
+}
+
 // The exit code is 2 for a bad option, and 1 for any other failure.
 fn main() {
   options = cli.read<Options>("plateau")
-  with Owner = mailbox.new(), Progress = StepCounter {} {
-    has_listened = listener.serve(
-      options.listen.host,
-      options.listen.port,
-      talk.options,
-      port => Console.line("listening on {options.listen.line_with_port(port)}"),
-      connection => talk.handle_connection(edit connection, options.timeout),
-      talk.send_goodbye,
-      background: () => owner.serve(Run.new(options.settings(), options.workers)),
-    )
-    if not has_listened { tasks.quit(1) }
+  var (opened, restored) = open_run(options)
+  var run = Run.new(take restored, options.workers)
+  with Owner = mailbox.new(), Progress = StepCounter { count: run.schedule.history.size } {
+    tasks.cancel_when(() => owner.serve(edit run, edit opened), () => listen(options))
   }
+}
+
+// Returns once a shutdown has ended every connection.
+fn listen(options: Options) {
+  has_listened = listener.serve(
+    options.listen.host,
+    options.listen.port,
+    talk.options,
+    port => Console.line("listening on {options.listen.line_with_port(port)}"),
+    connection => talk.handle_connection(edit connection, options.timeout),
+    talk.send_goodbye,
+  )
+  if not has_listened { tasks.quit(1) }
 }

@@ -3,7 +3,8 @@
 import concurrency_check { Call, Timing }
 import tasks
 import server/scenarios {
-  checkpoint, close, run_command, send_sigterm, start, wait, write_bytes, write_bytes_until,
+  checkpoint, close, kill, power_loss, run_command, send_sigterm, set_disk_fault, start, wait,
+  write_bytes, write_bytes_until,
 }
 
 // Starts the server with a rate of 1 and these other options, and runs `scenario` against it.
@@ -383,12 +384,152 @@ test "no command sees a step end because a worker went during a shutdown" with s
   })
 }
 
-test "after a restart, a worker can't carry on with the old run" with scenarios {
+test "without --data, after a restart, a worker can't carry on with the old run" with scenarios {
   with_server("", () => {
     expect send("ann", "join ann\nreport 1 2\n") == "rate 1 1\nrate 2 1\n"
     send_sigterm()
     start(["--listen", "127.0.0.1:8090", "--rate", "1"])
     expect send("again", "join ann\nreport 2 2\n") == "rate 1 1\nerror future_step\n"
+  })
+}
+
+// ## Keeping the run
+
+const run_options = "--rate 1 --factor 0.5 --patience 2 --cooldown 1"
+
+fn saving(options: Str) -> Text { "--listen 127.0.0.1:8090 --data runs/one {options}" }
+
+// Starts a server that keeps its run, with `run_options` and these.
+fn start_saving(options: Str = "") {
+  start(saving("{run_options} {options}").words().map(word => copy word))
+
+  // The clients drop any connections to the last server. Only one that's open can be closed.
+  for name in ["ann", "bo", "cy", "operator"] {
+    _ = write_bytes(name, "", 0s)
+    close(name)
+  }
+}
+
+fn with_saving_server(options: Str, scenario: fn()) {
+  scenarios.run(main, autostart: false, () => {
+    start_saving(options)
+    scenario()
+  })
+}
+
+type Stop = kill | sigterm | power_loss
+
+fn stop(how: Stop) {
+  match how {
+    :kill => kill()
+    :sigterm => send_sigterm()
+    :power_loss => power_loss()
+  }
+}
+
+test "a restart keeps the history, the rate, the best loss, the patience and the cooldown"
+    with scenarios {
+  (first_stop, second_stop) = (each(Stop.all), each(Stop.all))
+  with_saving_server("", () => {
+    expect send("ann", "join ann\nreport 1 5\nreport 2 4\nreport 3 4\n").ends_with("rate 4 1\n")
+    stop(first_stop)
+    start_saving()
+    expect send("operator", "status\n") == "status step 4 rate 1 best 4 live 0 reported 0\n"
+    expect send("ann", "join ann\nreport 4 4\n") == "rate 4 1\nrate 5 0.5\n"
+
+    stop(second_stop)
+    start_saving()
+    expect send("ann", "join ann\nreport 5 4\nreport 6 4\nreport 7 4\n")
+      == "rate 5 0.5\nrate 6 0.5\nrate 7 0.5\nrate 8 0.25\n"
+    expect send("operator", "history 4\n") == """
+      step 4 rate 1 loss 4 workers 1 cut
+      step 5 rate 0.5 loss 4 workers 1 cooling
+      step 6 rate 0.5 loss 4 workers 1 stalled
+      step 7 rate 0.5 loss 4 workers 1 cut
+      end
+
+      """
+
+    close("ann")
+    expect send("bo", "join bo 4\nreport 4 0.1\n") == "rate 4 1\nrate 5 0.5\n"
+    expect send("operator", "status\n")
+      == "status step 8 rate 0.25 best 4 live 1 reported 0 awaiting bo\n"
+    for line, word in Map.of_pairs([
+      ("join cy 9", "future_step"),
+      ("join bo 9", "future_step"),
+      ("join bo 8", "name_taken"),
+      ("join cy 0", "bad_command"),
+    ]) {
+      expect send(line, "{line}\n") == "error {word}\n"
+    }
+  })
+}
+
+test "the first command after a restart can read the history, whatever its losses were"
+    with scenarios {
+  with_saving_server("", () => {
+    join_all(["ann"])
+    for index, loss in ["nan", "inf", "-inf", "-0", "5e-324", "0.30000000000000004", "1e308"] {
+      expect send("ann", "report {index + 1} {loss}\n").starts_with("rate {index + 2} ")
+    }
+
+    history = send("operator", "history\n")
+    kill()
+    start_saving()
+    expect send("operator", "history\n") == history
+  })
+}
+
+// Takes a new run with `run_options` to step 8, where its rate is 0.25 and its best loss is 4.
+fn train_to_step_8() {
+  reports = List.filled_by(6, i => "report {i + 2} 4\n").join("")
+  expect send("ann", "join ann\nreport 1 5\n{reports}").ends_with("rate 8 0.25\n")
+}
+
+test "a restart forgets the open step's reports, and waits for --workers again" with scenarios {
+  how = each(Stop.all)
+  with_saving_server("", () => {
+    train_to_step_8()
+    stop(how)
+    start_saving("--workers 2")
+    expect send("ann", "join ann\nreport 8 1\n") == "rate 8 0.25\n"
+
+    stop(how)
+    start_saving("--workers 2")
+    expect send("ann", "join ann\nreport 8 2\n") == "rate 8 0.25\n"
+    expect send("operator", "status\n") == "status step 8 rate 0.25 best 4 live 1 reported 1\n"
+    expect send("bo", "join bo\nreport 8 3\n") == "rate 8 0.25\nrate 9 0.25\n"
+    expect receive("ann") == "rate 9 0.25\n"
+    expect send("operator", "history 8\n") == "step 8 rate 0.25 loss 2.5 workers 2 improved\nend\n"
+  })
+}
+
+test "a second server on the same folder exits with 1, and leaves the first alone" with scenarios {
+  with_saving_server("", () => {
+    train_to_step_8()
+    ended = run_command("--listen 127.0.0.1:8091 --data runs/one {each(run_options, "--rate 2")}")
+    expect ended.exit_code == 1 and ended.stdout == ""
+    expect ended.stderr.contains("another server is using it")
+    expect send("ann", "report 8 4\n") == "rate 9 0.25\n"
+  })
+}
+
+test "a step that can't be saved is shown to nobody, and the server exits with 1" with scenarios {
+  fault = each(scenarios.DiskFault.full, :error)
+  is_ended_by_leaving = each(false, true)
+  with_saving_server("", () => {
+    join_all(["ann", "bo"])
+    expect send("ann", "report 1 2\n") == ""
+
+    since = checkpoint()
+    set_disk_fault(fault)
+    if is_ended_by_leaving { close("bo") } else { expect send("bo", "report 1 4\nstatus\n") == "" }
+    expect receive("ann") == ""
+    expect since.exit_codes() == [1] and since.was_logged("can't save step 1")
+
+    set_disk_fault(:ok)
+    start_saving()
+    expect send("ann", "join ann\nreport 1 2\n") == "rate 1 1\nrate 2 1\n"
   })
 }
 

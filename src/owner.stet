@@ -2,9 +2,11 @@
 // requests one at a time, without ever waiting for a worker.
 must only panic explicitly  // A panic here would end the server, and the run with it.
 
+import io
 import tasks
 import server/config
 import server/mailbox
+import ./journal { Journal }
 import ./schedule { Rate, Step, StepNumber }
 import ./training {
   Refusal, Run, Worker, counts_starter, keeps_rates, keeps_record, settles, stays_full, with_loss,
@@ -60,15 +62,23 @@ fn StepCounter.publish(edit self, count: Size) {
 }
 
 // Answers requests until the task is canceled.
-pub fn serve(take run: Run) {
+pub fn serve(edit run: Run, edit journal: Journal?) {
   claim before Run.mark_full(_) { last has_room(_) returned false }
 
   mailbox.serve(Owner, request => {
     if request is :report(_, _, _) and not has_room(run) { run.mark_full() }
     reply = answer(edit run, request) catch refusal { Reply.refused(refusal) }
+    if edit journal is some(opened) { save_or_quit(edit opened, run) }
     Progress.publish(run.schedule.history.size)
     reply
   })
+}
+
+// Any later reply could show a step that wasn't saved, so the server can't go on without it.
+fn save_or_quit(edit journal: Journal, run: Run) {
+  journal.save(run.schedule.history) catch e {
+    tasks.quit(io.report(1, "error: can't save step {journal.saved_steps + 1}: {e}"))
+  }
 }
 
 fn answer(edit run: Run, request: Request) -> Reply fails Refusal {

@@ -3,7 +3,7 @@ must only panic explicitly  // The owner runs this, and a panic there would end 
 
 import ./losses { Losses }
 import ./names { Names }
-import ./schedule { Schedule, Settings, StepNumber }
+import ./schedule { Schedule, StepNumber }
 
 // The most workers in one step, including those that reported it and then left.
 pub const max_workers = 10_000
@@ -100,12 +100,13 @@ pub fn with_loss(take losses: Losses, name: Str, loss: F64) -> Losses {
   losses
 }
 
-pub fn Run.new(settings: Settings, starting_workers: WorkerCount) -> Run {
-  claim identical(result.schedule.settings, settings) and result.schedule.history.is_empty()
+// The schedule may be one that was saved. Nothing else outlasts a restart.
+pub fn Run.new(take schedule: Schedule, starting_workers: WorkerCount) -> Run {
+  claim identical(result.schedule, schedule)
   claim result.starting_workers == starting_workers and not result.is_full
   claim result.starters.is_empty() and result.live.is_empty() and result.losses.count() == 0
 
-  Run { schedule: Schedule.new(settings), starting_workers }
+  Run { schedule, starting_workers }
 }
 
 pub fn Run.has_started(self) -> Bool { @starters.size >= @starting_workers }

@@ -1,3 +1,5 @@
+import ./schedule { Settings }
+
 // Any step that doesn't improve halves the rate.
 const settings = Settings {
   first_rate: 8.0,
@@ -13,7 +15,7 @@ const bo = Worker { name: "bo", session: 2 }
 const cy = Worker { name: "cy", session: 3 }
 
 fn run_with(workers: [Worker], starting_workers: WorkerCount = 1) -> Run {
-  var run = Run.new(settings, starting_workers)
+  var run = Run.new(Schedule.new(settings), starting_workers)
   for worker in workers { run.join(worker) }
   run
 }
@@ -119,7 +121,7 @@ test "once the whole job has joined, step 1 waits only for those that are still 
   fates: Fates,
 ) {
   workers = List.filled_by(fates.size, i => Worker { name: "worker-{i}", session: 0 })
-  var run = Run.new(settings, fates.size), report_count = 0
+  var run = Run.new(Schedule.new(settings), fates.size), report_count = 0
   for index, (start, _) in fates {
     run.join(workers[index])
     if start is :join_and_leave { run.leave(workers[index]) }

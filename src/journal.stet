@@ -1,0 +1,67 @@
+// The run on disk: a log of its settings, and then of each step that has ended. The rest of the
+// schedule follows from those, so a restart ends the same steps again.
+must only panic explicitly  // The owner runs this, and a panic there would end the server.
+
+import bytes { Bytes }
+import error
+import io
+import server/wal
+import ./schedule { Schedule, Settings, Step }
+
+const log_name = "run"
+
+type Entry = settings(Settings) | step(loss: F64, worker_count: Size)
+Entry is Bytes { is_saved = true }
+
+pub unique type Journal { lock: io.Lock, log: wal.BlockingLog, pub readonly saved_steps: Size }
+
+// Returns the folder's run, or begins one with these settings if it has none.
+pub fn open(folder: Path, settings: Settings) -> (Journal, Schedule) {
+  io.make_folders(folder)
+  lock = io.lock("{folder}/", 0s) catch io.Error { reason: :busy, .. } {
+    fail error.other("another server is using it")
+  }
+
+  // Opening the log may repair its end, so every reason to refuse the run is looked for first.
+  saved = read(folder)
+  var log = wal.open_blocking(folder, log_name, _ => true)
+  if not log.is_ok() { fail error.other("the disk has no room to recover it") }
+  if saved is none { log.append(bytes.encode(Entry.settings(settings))) }
+
+  restored = saved else Schedule.new(settings)
+  (Journal { lock, log, saved_steps: restored.history.size }, restored)
+}
+
+// Returns none if no run has been saved.
+fn read(folder: Path) -> Schedule? fails error.Error {
+  var saved: Schedule? = none
+  wal.read(folder, log_name, record => replay(edit saved, record)) catch e {
+    if e.cause is not :missing { fail e }
+  }
+
+  saved
+}
+
+// Returns false for a record that can't come next.
+fn replay(edit saved: Schedule?, record: [u8]) -> Bool {
+  match bytes.try_decode<Entry>(record) else return false {
+    :settings(settings) => {
+      if saved is not none { return false }
+      saved = Schedule.new(settings)
+    }
+    :step(loss, worker_count) => {
+      edit restored = saved else return false
+      restored.end_step(loss, worker_count)
+    }
+  }
+
+  true
+}
+
+// Saves the steps that are new in `history`, and returns once they'd survive a power failure.
+pub fn Journal.save(edit self, history: [Step]) fails error.Error {
+  while history.get(@saved_steps) is some(step) {
+    @log.append(bytes.encode(Entry.step(step.loss, step.worker_count)))
+    @saved_steps += 1
+  }
+}
