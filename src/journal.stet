@@ -15,6 +15,9 @@ Entry is Bytes { is_saved = true }
 
 pub unique type Journal { lock: io.Lock, log: wal.BlockingLog, pub readonly saved_steps: Size }
 
+// The folder has a run with these settings, which aren't the ones that were given.
+pub data OtherSettings { saved: Settings }
+
 // Returns the folder's run, or begins one with these settings if it has none.
 pub fn open(folder: Path, settings: Settings) -> (Journal, Schedule) {
   io.make_folders(folder)
@@ -24,6 +27,8 @@ pub fn open(folder: Path, settings: Settings) -> (Journal, Schedule) {
 
   // Opening the log may repair its end, so every reason to refuse the run is looked for first.
   saved = read(folder)
+  if saved is some(run) and run.settings != settings { fail OtherSettings { saved: run.settings } }
+
   var log = wal.open_blocking(folder, log_name, _ => true)
   if not log.is_ok() { fail error.other("the disk has no room to recover it") }
   if saved is none { log.append(bytes.encode(Entry.settings(settings))) }

@@ -1,11 +1,14 @@
 // Reads the options, and runs the listener beside the task that owns the schedule.
 import cli
+import error
+import io
 import net
+import system
 import tasks
 import server/config
 import server/listener
 import server/mailbox
-import ./journal { Journal }
+import ./journal { Journal, OtherSettings }
 import ./owner { Owner, Progress, StepCounter }
 import ./schedule { Factor, Patience, Rate, Schedule, Settings, Threshold }
 import ./talk
@@ -41,10 +44,29 @@ fn Options.settings(self) -> Settings {
 fn open_run(options: Options) -> (Journal?, Schedule) {
   folder = options.data?.path() else return (none, Schedule.new(options.settings()))
   (opened, restored) = journal.open(folder, options.settings()) catch e {
-    fail config.exit_error(1, "can't keep the run in {folder}: {e}")
+    fail match e {
+      OtherSettings(other) => {
+        changed = system.unquoted_line(changed_options(other.saved, options.settings()))
+        config.exit_error(2, "the run in {folder} was started with {changed}")
+      }
+      error.Error(why) => config.exit_error(1, "can't keep the run in {folder}: {why}")
+      io.Error(why) => config.exit_error(1, "can't keep the run in {folder}: {why}")
+    }
   }
 
   (opened, restored)
+}
+
+// Names each option that differs, with its saved value.
+fn changed_options(saved: Settings, given: Settings) -> Text {
+  var changed = List<Text>()
+  if given.first_rate != saved.first_rate { changed.push("--rate {saved.first_rate}") }
+  if given.floor != saved.floor { changed.push("--floor {saved.floor}") }
+  if given.factor != saved.factor { changed.push("--factor {saved.factor}") }
+  if given.threshold != saved.threshold { changed.push("--threshold {saved.threshold}") }
+  if given.patience != saved.patience { changed.push("--patience {saved.patience}") }
+  if given.cooldown != saved.cooldown { changed.push("--cooldown {saved.cooldown}") }
+  changed.join(" ")
 }
 
 // The exit code is 2 for a bad option, and 1 for any other failure.

@@ -504,6 +504,47 @@ test "a restart forgets the open step's reports, and waits for --workers again" 
   })
 }
 
+// Each file in the run's folder, with its contents.
+fn saved_files() -> List<(Text, List<u8>)> {
+  scenarios.main_host().edit_disk(disk => {
+    names = disk.files.keys().filter(name => name.contains("runs/one/")).sorted()
+    names.map(name => (name, copy disk.files.get(name) else panic("it was listed")))
+  })
+}
+
+// Expects the server to say why and exit before it listens, with the folder as it was.
+fn expect_refusal(options: Str, exit_code: Int, reason: Str) {
+  before = saved_files()
+  ended = run_command(saving(options))
+  expect ended.exit_code == exit_code and ended.stdout == "" and ended.stderr.contains(reason)
+  expect not before.is_empty() and saved_files() == before
+}
+
+test "a start that changes one of the run's options exits with 2, and gives the saved value"
+    with scenarios {
+  (how, has_steps) = (each(Stop.all), each(false, true))
+  with_saving_server("", () => {
+    if has_steps { train_to_step_8() }
+    stop(how)
+    for (options, saved) in [
+      ("--rate 2 --factor 0.5 --patience 2 --cooldown 1", "--rate 1"),
+      ("--rate 1 --factor 0.5 --patience 2 --cooldown 1 --floor 0.3", "--floor 0"),
+      ("--rate 1 --factor 0.25 --patience 2 --cooldown 1", "--factor 0.5"),
+      ("--rate 1 --factor 0.5 --patience 2 --cooldown 1 --threshold 0", "--threshold 0.0001"),
+      ("--rate 1 --factor 0.5 --cooldown 1", "--patience 2"),
+      ("--rate 1 --factor 0.5 --patience 2 --cooldown 2", "--cooldown 1"),
+      ("--rate 1", "--factor 0.5 --patience 2 --cooldown 1"),
+    ] {
+      expect_refusal(options, 2, "was started with {saved}\n")
+    }
+
+    same = "--rate 1.0 --factor 5e-1 --patience 2 --cooldown 1 --floor -0 --workers 3 --timeout 1s"
+    start(saving(same).words().map(word => copy word))
+    state = if has_steps { "step 8 rate 0.25 best 4" } else { "step 1 rate 1 best none" }
+    expect send("operator", "status\n").starts_with("status {state} live 0 reported 0\n")
+  })
+}
+
 test "a second server on the same folder exits with 1, and leaves the first alone" with scenarios {
   with_saving_server("", () => {
     train_to_step_8()
