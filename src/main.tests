@@ -504,6 +504,75 @@ test "a restart forgets the open step's reports, and waits for --workers again" 
   })
 }
 
+test "after a restart, the wait for --workers is over once --timeout has passed since the first join"
+    with scenarios {
+  with_saving_server("", () => {
+    train_to_step_8()
+    expect send("ann", "report 8 2.5\n") == "rate 9 0.25\n"
+    kill()
+    start_saving("--workers 2 --timeout 2s")
+    expect send("cy", "join cy 10\n") == "error future_step\n"  // This doesn't start the time.
+    wait(3s)
+
+    expect write_bytes("ann", "join ann\nreport 9 2.5\n", 0s).bytes() == ""
+    wait(1800ms)
+    expect write_bytes("ann", "", 10ms).bytes() == "rate 9 0.25\n"
+    wait(200ms)
+    expect write_bytes("ann", "", 10ms).bytes() == "rate 10 0.25\n"
+    expect send("operator", "history 9\n") == "step 9 rate 0.25 loss 2.5 workers 1 stalled\nend\n"
+
+    send_sigterm()
+    start_saving()
+    expect send("operator", "status\n") == "status step 10 rate 0.25 best 2.5 live 0 reported 0\n"
+    expect send("ann", "join ann\nreport 10 2.5\n") == "rate 10 0.25\nrate 11 0.125\n"
+  })
+}
+
+test "a later join doesn't prolong that wait, and a live worker is still awaited after it"
+    with scenarios {
+  with_saving_server("", () => {
+    train_to_step_8()
+    start_saving("--workers 3 --timeout 60s")
+    expect send("ann", "join ann\nreport 8 1\n") == "rate 8 0.25\n"
+    wait(40s)
+    expect send("bo", "join bo\n") == "rate 8 0.25\n"
+    wait(25s)
+    expect receive("ann") == ""
+    expect send("bo", "report 8 3\n") == "rate 9 0.25\n"
+    expect send("operator", "history 8\n") == "step 8 rate 0.25 loss 2 workers 2 improved\nend\n"
+  })
+}
+
+test "step 1 waits for --workers without limit, even after a restart" with scenarios {
+  with_saving_server("--workers 2 --timeout 2s", () => {
+    if each(false, true) { start_saving("--workers 2 --timeout 2s") }
+    expect send("ann", "join ann\nreport 1 2\n") == "rate 1 1\n"
+    wait(1m)
+    expect receive("ann") == ""
+    expect send("bo", "join bo\nreport 1 4\n") == "rate 1 1\nrate 2 1\n"
+  })
+}
+
+test "a shutdown saves no step without the workers that it drops or keeps out" with scenarios {
+  has_bo_come = each(false, true)
+  with_saving_server("", () => {
+    train_to_step_8()
+    start_saving("--workers 2 --timeout 10s")
+    expect send("ann", "join ann\nreport 8 1\n") == "rate 8 0.25\n"
+    wait(7s)
+    if has_bo_come { expect send("bo", "join bo\n") == "rate 8 0.25\n" }
+
+    // The shutdown waits for the rest of this line, until after --timeout has passed.
+    expect send("cy", "status") == ""
+    since = checkpoint()
+    send_sigterm()
+    expect checkpoint().at - since.at > 3000
+
+    start_saving()
+    expect send("operator", "history 8\n") == "end\n"
+  })
+}
+
 // Each file in the run's folder, with its contents.
 fn saved_files() -> List<(Text, List<u8>)> {
   scenarios.main_host().edit_disk(disk => {

@@ -5,6 +5,7 @@ must only panic explicitly  // A panic here would end the server, and the run wi
 import io
 import tasks
 import server/config
+import server/listener
 import server/mailbox
 import ./journal { Journal }
 import ./schedule { Rate, Step, StepNumber }
@@ -26,6 +27,7 @@ pub type Request =
   | join(Worker, step: StepNumber?)  // With no step, it starts at the open one.
   | report(Worker, step: StepNumber, loss: F64)
   | leave(Worker)
+  | give_up_waiting
   | rate(StepNumber)
   | status
   | history(first: StepNumber, last: StepNumber)
@@ -48,10 +50,11 @@ pub data Status {
 
 // The owner publishes its progress here, so that a connection can wait for a step to end while it
 // also watches its socket.
-pub shared port Progress = StepCounter { ended_steps, publish }
+pub shared port Progress = StepCounter { ended_steps, publish, has_joins, publish_join }
 pub const step_ended = tasks.Notify.new()
+const worker_joined = tasks.Notify.new()
 
-pub data StepCounter { count: Size = 0 }
+pub data StepCounter { count: Size, has_had_join: Bool = false }
 
 fn StepCounter.ended_steps(self) -> Size { @count }
 
@@ -59,6 +62,22 @@ fn StepCounter.publish(edit self, count: Size) {
   if count == @count { return }
   @count = count
   step_ended.wake_all()
+}
+
+fn StepCounter.has_joins(self) -> Bool { @has_had_join }
+
+fn StepCounter.publish_join(edit self) {
+  @has_had_join = true
+  worker_joined.wake_all()
+}
+
+// Tells the owner when `timeout` has passed since the first join. A shutdown keeps out the workers
+// that haven't come yet, so it mustn't end a step without them.
+pub fn time_start(timeout: Duration) {
+  if not worker_joined.wait_until(forever, () => Progress.has_joins()) { return }
+  if tasks.sleep(timeout) is not :woke or listener.is_draining() { return }
+
+  _ = mailbox.call(Owner, :give_up_waiting) catch _ { return }  // The server is stopping.
 }
 
 // Answers requests until the task is canceled.
@@ -70,6 +89,7 @@ pub fn serve(edit run: Run, edit journal: Journal?) {
     reply = answer(edit run, request) catch refusal { Reply.refused(refusal) }
     if edit journal is some(opened) { save_or_quit(edit opened, run) }
     Progress.publish(run.schedule.history.size)
+    if request is :join(_, _) and reply is not :refused(_) { Progress.publish_join() }
     reply
   })
 }
@@ -118,6 +138,8 @@ fn answer(edit run: Run, request: Request) -> Reply fails Refusal {
   claim if fails Refusal.out_of_memory { run.is_full and run.losses.count() == 0 }
   claim stays_full(old run, run) and run.is_full == old run.is_full
 
+  claim run.has_given_up == old run.has_given_up or request is :give_up_waiting
+
   // A request is never refused without a cause.
   claim if fails {
     match request {
@@ -128,7 +150,7 @@ fn answer(edit run: Run, request: Request) -> Reply fails Refusal {
         or step > run.schedule.open_step()
         or (step == run.schedule.open_step() and run.is_full)
       :rate(step) => step > run.schedule.open_step()
-      :leave(_) | :status | :history(_, _) => false
+      :leave(_) | :give_up_waiting | :status | :history(_, _) => false
     }
   }
 
@@ -145,6 +167,10 @@ fn answer(edit run: Run, request: Request) -> Reply fails Refusal {
     }
     :leave(worker) => {
       run.leave(worker)
+      :done
+    }
+    :give_up_waiting => {
+      run.give_up_waiting()
       :done
     }
     :rate(step) => :rate(step, run.schedule.rate_for(step) else fail Refusal.future_step)
@@ -168,6 +194,10 @@ spec fn does_as_asked(before: Run, request: Request, after: Run) -> Bool {
       and settles(before.schedule, with_loss(before.losses, worker.name, loss), after)
     :leave(worker) if before.is_live(worker) => not after.live.has(worker.name)
       and keeps_others(before, after, worker)
+      and identical(after.starters, before.starters)
+      and settles(before.schedule, before.losses, after)
+    :give_up_waiting => after.has_given_up == not before.schedule.history.is_empty()
+      and identical(after.live, before.live)
       and identical(after.starters, before.starters)
       and settles(before.schedule, before.losses, after)
     else => identical(after, before)

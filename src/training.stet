@@ -23,6 +23,9 @@ pub type Run {
   pub readonly starting_workers: WorkerCount,
   pub readonly starters: Set<Text> = Set(),
 
+  // After a restart, some of those workers may be gone for good, so that wait can be given up.
+  pub readonly has_given_up: Bool = false,
+
   pub readonly live: Map<Text, u64> = Map(),   // each live worker's session, by name
   pub readonly awaited: Names = Names.new(),   // the live workers that haven't reported
   pub readonly losses: Losses = Losses.new(),  // for the open step
@@ -37,6 +40,9 @@ pub type Run {
   claim @has_started() or every name: Text {
     if @live.has(name) or @losses.has(name) { @starters.has(name) }
   }
+
+  // Step 1 waits for the whole job, however long that takes.
+  claim if @has_given_up { not @schedule.history.is_empty() }
 
   // A step never stays open once it has all that it needs.
   claim not is_complete(@has_started(), @live, @losses)
@@ -104,12 +110,13 @@ pub fn with_loss(take losses: Losses, name: Str, loss: F64) -> Losses {
 pub fn Run.new(take schedule: Schedule, starting_workers: WorkerCount) -> Run {
   claim identical(result.schedule, schedule)
   claim result.starting_workers == starting_workers and not result.is_full
+  claim not result.has_given_up
   claim result.starters.is_empty() and result.live.is_empty() and result.losses.count() == 0
 
   Run { schedule, starting_workers }
 }
 
-pub fn Run.has_started(self) -> Bool { @starters.size >= @starting_workers }
+pub fn Run.has_started(self) -> Bool { @has_given_up or @starters.size >= @starting_workers }
 
 pub fn Run.is_live(self, worker: Worker) -> Bool { @live.get(worker.name) == worker.session }
 
@@ -127,7 +134,7 @@ pub fn Run.join(edit self, worker: Worker) fails Refusal {
   }
 
   claim identical(@schedule, old @schedule) and identical(@losses, old @losses)
-  claim @is_full == old @is_full
+  claim @is_full == old @is_full and @has_given_up == old @has_given_up
 
   if @live.has(worker.name) { fail Refusal.name_taken }
 
@@ -156,7 +163,7 @@ pub fn Run.report(edit self, worker: Worker, step: StepNumber, loss: F64) fails 
   }
 
   claim identical(@live, old @live) and identical(@starters, old @starters)
-  claim @is_full == old @is_full
+  claim @is_full == old @is_full and @has_given_up == old @has_given_up
 
   if not @is_live(worker) { fail Refusal.not_joined }
   if step > @schedule.open_step() { fail Refusal.future_step }
@@ -172,7 +179,7 @@ pub fn Run.report(edit self, worker: Worker, step: StepNumber, loss: F64) fails 
 // A loss that the worker has already reported still counts.
 pub fn Run.leave(edit self, worker: Worker) {
   claim not @is_live(worker) and identical(@starters, old @starters)
-  claim @is_full == old @is_full
+  claim @is_full == old @is_full and @has_given_up == old @has_given_up
   claim if (old self).is_live(worker) {
     not @live.has(worker.name) and settles(old @schedule, old @losses, self)
   } else {
@@ -191,9 +198,23 @@ pub fn Run.leave(edit self, worker: Worker) {
   end_step_if_complete(edit @schedule, edit @losses, edit @awaited, @live, has_started)
 }
 
+// Stops waiting for `starting_workers`, unless the run is at step 1. Live workers are still
+// awaited.
+pub fn Run.give_up_waiting(edit self) {
+  claim @has_given_up == not (old @schedule).history.is_empty()
+  claim settles(old @schedule, old @losses, self)
+  claim identical(@live, old @live) and identical(@starters, old @starters)
+  claim @is_full == old @is_full
+
+  if @schedule.history.is_empty() { return }
+
+  @has_given_up = true
+  end_step_if_complete(edit @schedule, edit @losses, edit @awaited, @live, true)
+}
+
 // This does nothing in a step that already has a loss, so that the rest of its reports are taken.
 pub fn Run.mark_full(edit self) {
-  claim @is_full == ((old @losses).count() == 0)
+  claim @is_full == ((old @losses).count() == 0) and @has_given_up == old @has_given_up
   claim identical(@schedule, old @schedule) and identical(@losses, old @losses)
   claim identical(@live, old @live) and identical(@starters, old @starters)
 
