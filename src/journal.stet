@@ -3,6 +3,7 @@
 must only panic explicitly  // The owner runs this, and a panic there would end the server.
 
 import bytes { Bytes }
+import crc
 import error
 import io
 import server/wal
@@ -10,10 +11,20 @@ import ./schedule { Schedule, Settings, Step }
 
 const log_name = "run"
 
+// The log takes any damage that reaches its end for a write that a crash cut short, however many
+// steps that loses. So this file notes how many it has at least. It's never synced, since a note
+// that's old or unreadable only tells less.
+const note_name = "run.count"
+
 type Entry = settings(Settings) | step(loss: F64, worker_count: Size)
 Entry is Bytes { is_saved = true }
 
-pub unique type Journal { lock: io.Lock, log: wal.BlockingLog, pub readonly saved_steps: Size }
+pub unique type Journal {
+  lock: io.Lock,
+  log: wal.BlockingLog,
+  note: io.File,
+  pub readonly saved_steps: Size,
+}
 
 // The folder has a run with these settings, which aren't the ones that were given.
 pub data OtherSettings { saved: Settings }
@@ -27,14 +38,20 @@ pub fn open(folder: Path, settings: Settings) -> (Journal, Schedule) {
 
   // Opening the log may repair its end, so every reason to refuse the run is looked for first.
   saved = read(folder)
+  (found, noted) = (saved?.history.size else 0, read_note(folder) else 0)
+  if found < noted {
+    fail error.other("it's damaged: {noted} steps were saved, and {found} are left")
+  }
+
   if saved is some(run) and run.settings != settings { fail OtherSettings { saved: run.settings } }
 
   var log = wal.open_blocking(folder, log_name, _ => true)
   if not log.is_ok() { fail error.other("the disk has no room to recover it") }
+  note = io.open_to_write("{folder}/{note_name}")
   if saved is none { log.append(bytes.encode(Entry.settings(settings))) }
 
   restored = saved else Schedule.new(settings)
-  (Journal { lock, log, saved_steps: restored.history.size }, restored)
+  (Journal { lock, log, note, saved_steps: restored.history.size }, restored)
 }
 
 // Returns none if no run has been saved.
@@ -66,7 +83,22 @@ fn replay(edit saved: Schedule?, record: [u8]) -> Bool {
 // Saves the steps that are new in `history`, and returns once they'd survive a power failure.
 pub fn Journal.save(edit self, history: [Step]) fails error.Error {
   while history.get(@saved_steps) is some(step) {
+    @write_note() catch e { fail e.error() }
     @log.append(bytes.encode(Entry.step(step.loss, step.worker_count)))
     @saved_steps += 1
   }
+}
+
+// A save notes the steps before its own. At a shutdown, call this to have the last one noted too.
+pub fn Journal.write_note(self) { @note.write_at(0, note_of(u64(@saved_steps))) }
+
+fn note_of(count: u64) -> List<u8> {
+  concat([count.le_bytes(), crc.crc32(0, count.le_bytes()).le_bytes()])
+}
+
+// Returns none if there's no note, or if a power failure has spoiled it.
+fn read_note(folder: Path) -> u64? {
+  note = io.read("{folder}/{note_name}") catch io.Error { reason: :missing, .. } { return none }
+  count = try note.le64(0)
+  if note.starts_with(note_of(count)) { count } else { none }
 }

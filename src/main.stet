@@ -77,6 +77,11 @@ fn main() {
   with Owner = mailbox.new(), Progress = StepCounter { count: run.schedule.history.size } {
     tasks.cancel_when(() => owner.serve(edit run, edit opened), () => listen(options))
   }
+
+  // Every step is already safe, so the shutdown is a clean one even if this fails.
+  if opened is some(kept) {
+    kept.write_note() catch e { Log.line("can't note the last step: {e}") }
+  }
 }
 
 // Returns once a shutdown has ended every connection.

@@ -643,6 +643,94 @@ test "a step that can't be saved is shown to nobody, and the server exits with 1
   })
 }
 
+const log_path = "runs/one/run.0"
+
+// Returns the log, without the zeros that it keeps at its end for later steps.
+fn read_log() -> List<u8> {
+  var log = scenarios.read_file_bytes(log_path) else panic("there's no log")
+  while log.last() == 0 { _ = log.pop() }
+  log
+}
+
+type Damage = flip | cut | zeros | noise
+
+fn damaged(log: [u8], damage: Damage, at: Size) -> List<u8> {
+  rest = match damage {
+    :flip => concat([[log[at] ^ 1], log[at + 1..]])
+    :cut => []
+    :zeros => List.filled(log.size - at, u8(0))
+    :noise => log[at..].map(byte => ~byte)
+  }
+
+  concat([log[..at], rest])
+}
+
+test "a damaged run is refused with 1, and left as it was" with scenarios {
+  (how, damage, tenths) = (each(Stop.kill, :sigterm), each(Damage.all), each(0, 1, 5, 7))
+  with_saving_server("", () => {
+    train_to_step_8()
+    stop(how)
+    log = read_log()
+    scenarios.write_file(log_path, damaged(log, damage, log.size * tenths / 10))
+    expect_refusal(run_options, 1, "damaged")
+  })
+}
+
+test "a run whose log is gone isn't taken for a new one" with scenarios {
+  with_saving_server("", () => {
+    train_to_step_8()
+    kill()
+    scenarios.remove_file(log_path)
+    if each(false, true) { scenarios.remove_file("runs/one/run.1") }
+    expect_refusal(run_options, 1, "damaged")
+  })
+}
+
+test "a broken last step is a write that was cut short after a crash, and damage after a shutdown"
+    with scenarios {
+  (how, damage) = (each(Stop.all), each(Damage.all))
+  with_saving_server("", () => {
+    train_to_step_8()
+    in_last_step = read_log().size  // The next step is written over a short mark at the log's end.
+    expect send("ann", "report 8 1\n") == "rate 9 0.25\n"
+    stop(how)
+    scenarios.write_file(log_path, damaged(read_log(), damage, in_last_step))
+
+    // A kill keeps the mark after the last step, which shows that it was whole. A flip spares that.
+    if how is :sigterm or (how is :kill and damage is :flip) {
+      expect_refusal(run_options, 1, "damaged")
+      return
+    }
+
+    expect_refusal("--rate 2", 2, "--rate 1")  // Even this doesn't repair the log.
+    start_saving()
+    expect send("ann", "join ann\nreport 8 3\n") == "rate 8 0.25\nrate 9 0.25\n"
+    power_loss()
+    start_saving()
+    expect send("operator", "history 8\n") == "step 8 rate 0.25 loss 3 workers 1 improved\nend\n"
+  })
+}
+
+test "a note that a power failure has spoiled doesn't keep the run from starting" with scenarios {
+  with_saving_server("", () => {
+    train_to_step_8()
+    power_loss()
+    scenarios.write_file("runs/one/run.count", each("", "x", "x".repeat(12), "x".repeat(99)))
+    start_saving()
+    expect send("ann", "join ann\n") == "rate 8 0.25\n"
+  })
+}
+
+test "a folder that can't be made or written is refused with 1" with scenarios {
+  (file, fault) = each(("runs/one", scenarios.DiskFault.ok), ("other", :full), ("other", :error))
+  scenarios.run(main, autostart: false, files: [(file, "a file".bytes)], () => {
+    set_disk_fault(fault)
+    ended = run_command(saving(run_options))
+    expect ended.exit_code == 1 and ended.stdout == ""
+    expect ended.stderr.contains("can't keep the run in")
+  })
+}
+
 // ## Workers that act at the same time
 
 // A report has two effects: the loss is taken, and later the worker collects its rate.
