@@ -7,6 +7,7 @@ import crc
 import error
 import io
 import server/wal
+import ./memory
 import ./schedule { Schedule, Settings, Step }
 
 const log_name = "run"
@@ -37,27 +38,25 @@ pub fn open(folder: Path, settings: Settings) -> (Journal, Schedule) {
   }
 
   // Opening the log may repair its end, so every reason to refuse the run is looked for first.
-  saved = read(folder)
-  (found, noted) = (saved?.history.size else 0, read_note(folder) else 0)
-  if found < noted {
-    fail error.other("it's damaged: {noted} steps were saved, and {found} are left")
-  }
+  saved = survey(folder)
+  check(saved, read_note(folder), settings)
 
-  if saved is some(run) and run.settings != settings { fail OtherSettings { saved: run.settings } }
-
-  var log = wal.open_blocking(folder, log_name, _ => true)
+  var restored = Schedule.new(saved.settings else settings)
+  restored.reserve(saved.step_count)
+  var log = wal.open_blocking(folder, log_name, record => replay(edit restored, record))
   if not log.is_ok() { fail error.other("the disk has no room to recover it") }
-  note = io.open_to_write("{folder}/{note_name}")
-  if saved is none { log.append(bytes.encode(Entry.settings(settings))) }
 
-  restored = saved else Schedule.new(settings)
+  note = io.open_to_write("{folder}/{note_name}")
+  if saved.settings is none { log.append(bytes.encode(Entry.settings(settings))) }
   (Journal { lock, log, note, saved_steps: restored.history.size }, restored)
 }
 
-// Returns none if no run has been saved.
-fn read(folder: Path) -> Schedule? fails error.Error {
-  var saved: Schedule? = none
-  wal.read(folder, log_name, record => replay(edit saved, record)) catch e {
+// What the log holds. It has no settings until a run has begun.
+data Survey { settings: Settings? = none, step_count: Size = 0 }
+
+fn survey(folder: Path) -> Survey {
+  var saved = Survey {}
+  wal.read(folder, log_name, record => saved.add(record)) catch e {
     if e.cause is not :missing { fail e }
   }
 
@@ -65,18 +64,34 @@ fn read(folder: Path) -> Schedule? fails error.Error {
 }
 
 // Returns false for a record that can't come next.
-fn replay(edit saved: Schedule?, record: [u8]) -> Bool {
-  match bytes.try_decode<Entry>(record) else return false {
-    :settings(settings) => {
-      if saved is not none { return false }
-      saved = Schedule.new(settings)
-    }
-    :step(loss, worker_count) => {
-      edit restored = saved else return false
-      restored.end_step(loss, worker_count)
-    }
+fn Survey.add(edit self, record: [u8]) -> Bool {
+  match bytes.try_decode<Entry>(record) {
+    some(:settings(settings)) if @settings is none => @settings = settings
+    some(:step(_, _)) if @settings is not none => @step_count += 1
+    else => return false
   }
 
+  true
+}
+
+fn check(saved: Survey, noted: u64?, given: Settings) {
+  if noted is some(count) and saved.step_count < count {
+    fail error.other("it's damaged: {count} steps were saved, and {saved.step_count} are left")
+  }
+
+  if saved.settings is some(settings) and settings != given {
+    fail OtherSettings { saved: settings }
+  }
+
+  if not memory.has_room_for(saved.step_count) {
+    fail error.other("its {saved.step_count} steps don't fit in memory")
+  }
+}
+
+// Returns false for a record that can't be read.
+fn replay(edit restored: Schedule, record: [u8]) -> Bool {
+  entry = bytes.try_decode<Entry>(record) else return false
+  if entry is :step(loss, worker_count) { restored.end_step(loss, worker_count) }
   true
 }
 

@@ -4,10 +4,10 @@ must only panic explicitly  // A panic here would end the server, and the run wi
 
 import io
 import tasks
-import server/config
 import server/listener
 import server/mailbox
 import ./journal { Journal }
+import ./memory
 import ./schedule { Rate, Step, StepNumber }
 import ./training {
   Refusal, Run, Worker, counts_starter, keeps_rates, keeps_record, settles, stays_full, with_loss,
@@ -18,8 +18,6 @@ const max_names_shown = 10
 
 // The history is read a page at a time, so that an operator doesn't hold up the workers.
 pub const page_size = 256
-
-const bytes_per_step = 32  // at most, in the history
 
 pub shared port Owner = mailbox.Mailbox<Request, Reply>
 
@@ -210,11 +208,8 @@ spec fn keeps_others(before: Run, after: Run, worker: Worker) -> Bool {
   }
 }
 
-// The history only grows, and its list may double with any step. Stopping the run short of the
-// memory limit leaves operators able to read it.
-fn has_room(run: Run) -> Bool {
-  config.has_memory_for_growth(run.schedule.history.size * bytes_per_step)
-}
+// The history only grows, and its list may double with any step.
+fn has_room(run: Run) -> Bool { memory.has_room_for(run.schedule.history.size) }
 
 fn status_of(run: Run) -> Status {
   Status {

@@ -98,6 +98,13 @@ pub fn Schedule.new(settings: Settings) -> Schedule {
   Schedule { settings, rate: settings.first_rate }
 }
 
+// Takes just the memory for this many more steps, where a list that grows might take twice that.
+pub fn Schedule.reserve(edit self, steps: Size) {
+  claim identical(self, old self)
+
+  @history.reserve_exact(steps)
+}
+
 // The step that the workers are running now.
 pub fn Schedule.open_step(self) -> StepNumber { @history.size + 1 }
 

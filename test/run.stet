@@ -3,10 +3,12 @@
 import conns { Conns }
 import error
 import exec
+import io
 import net
 import settings
 import streams
 import tasks
+import server/wal
 
 const worker_count = 10_000  // the most that the server allows
 const step_count = 12
@@ -19,13 +21,24 @@ fn main() {
   check_crowd_near_limit(port)
   check_broken_connections(port)
   check_full_listener(port)
+  check_long_saved_run(port)
+  check_saved_run_near_limit(port)
 }
 
 // Starts the server with a rate of 1, runs `check`, and then expects it to stop cleanly.
 fn with_server(port: net.Port, options: Str, memory: Setting, check: fn() fails error.Error) {
+  server = start_server(port, options, memory)
+  check()
+  if exec.stop(server, :term, 10s) is not :exited(0) { panic("the server didn't stop cleanly") }
+}
+
+fn command_for(port: net.Port, options: Str) -> Command {
   program = Env.get("PROGRAM") else panic("PROGRAM isn't set")
   line = "--listen 127.0.0.1:{port} --rate 1 {options}"
-  arguments = line.words().map(word => copy word)
+  exec.any_program(program, line.words().map(word => copy word))
+}
+
+fn start_server(port: net.Port, options: Str, memory: Setting) -> exec.Child {
   start = exec.Start {
     output: :pipe,
     error: :inherit,
@@ -33,11 +46,9 @@ fn with_server(port: net.Port, options: Str, memory: Setting, check: fn() fails 
   }
 
   :started(server) =
-    exec.start(exec.any_program(program, arguments), start) else panic("the server didn't start")
+    exec.start(command_for(port, options), start) else panic("the server didn't start")
   if Exec.stream(server, :output)?.next() is none { panic("the server didn't start") }
-
-  check()
-  if exec.stop(server, :term, 10s) is not :exited(0) { panic("the server didn't stop cleanly") }
+  server
 }
 
 // The mean never improves after step 1, so every step after that halves the rate.
@@ -265,6 +276,83 @@ fn check_full_listener(port: net.Port) {
     ann.add("report 1 2\n")
     expect_lines(ann, ["rate 2 1"])
   })
+}
+
+// Saves a run whose every loss is 2. A sync for each step would be slow, so the server only ends
+// the first, and that record is then repeated.
+fn save_run(port: net.Port, folder: Path, steps: Size) {
+  io.remove_tree("sample")
+  with_server(port, "--floor 1 --data sample", "4G", () => {
+    expect_lines(connect_and_send(port, "join ann\nreport 1 2\n"), ["rate 1 1", "rate 2 1"])
+  })
+
+  var records = List<List<u8>>()
+  wal.read("sample", "run", record => {
+    records.push(copy record)
+    true
+  })
+
+  [first, step] = records else panic("the log isn't the settings and a step")
+
+  var log = wal.open(folder, "run", _ => true)
+  log.disable_checkpoints()
+  with wal.Wal = edit log {
+    tasks.cancel_when(
+      () => {
+        _ = wal.write(first)
+        for _ in 0..steps { _ = wal.write(step) }
+        if not wal.wait_synced(wal.last_seq()) { panic("the run wasn't saved") }
+      },
+      () => wal.run_writer(_ => false, _ => true),
+    )
+  }
+}
+
+// The server is killed after each step, and has to be back quickly with all of them.
+fn check_long_saved_run(port: net.Port) {
+  save_run(port, "long", 100_000)
+  for step in 100_001..=100_003 {
+    began = Clock.monotonic()
+    server = start_server(port, "--floor 1 --data long", "4G")
+    expect_lines(
+      connect_and_send(port, "history\n"),
+      List.filled_by(step - 1, i => {
+        "step {i + 1} rate 1 loss 2 workers 1 {if i == 0 { "improved" } else { "stalled" }}"
+      }) + ["end"],
+    )
+    taken = Clock.monotonic() - began
+    if taken > 3s { panic("the run took {taken} to come back") }
+
+    ann = connect_and_send(port, "join ann 1\nreport {step} 2\n")
+    expect_lines(ann, ["rate 1 1", "rate {step + 1} 1"])
+    if exec.stop(server, :kill, 10s) is not :killed(_) { panic("the server wasn't killed") }
+  }
+}
+
+// A run that doesn't fit is refused. One that filled its memory comes back under the same limit.
+fn check_saved_run_near_limit(port: net.Port) {
+  save_run(port, "large", 400_000)
+  options = "--floor 1 --data large"
+  small = exec.Start { settings: [exec.EnvVar { name: "STET_MEMORY", value: "16M" }] }
+  refused = exec.run(command_for(port, options), small, 1m)
+  if refused.code() != 1 or not refused.error.contains("400000 steps don't fit in memory") {
+    panic("wrong: {refused.code()} {refused.error.utf8_lossy()}")
+  }
+
+  var step = 400_001
+  for _ in 0..2 {
+    with_server(port, options, "40M", () => {
+      ann = connect_and_send(port, "join ann\n")
+      expect_lines(ann, ["rate {step} 1"])
+      loop {
+        ann.add("report {step} 2\n")
+        reply = read_line(ann)
+        if reply == "error out_of_memory" { break }
+        step += 1
+        if reply != "rate {step} 1" { panic("wrong: {reply}") }
+      }
+    })
+  }
 }
 
 fn join(port: net.Port, name: Str) -> net.Conn {
