@@ -402,8 +402,11 @@ fn saving(options: Str) -> Text { "--listen 127.0.0.1:8090 --data runs/one {opti
 // Starts a server that keeps its run, with `run_options` and these.
 fn start_saving(options: Str = "") {
   start(saving("{run_options} {options}").words().map(word => copy word))
+  drop_connections()
+}
 
-  // The clients drop any connections to the last server. Only one that's open can be closed.
+// Only a connection that's open can be closed.
+fn drop_connections() {
   for name in ["ann", "bo", "cy", "operator"] {
     _ = write_bytes(name, "", 0s)
     close(name)
@@ -746,7 +749,8 @@ const model_options = "--patience 2 --cooldown 1 --factor 0.5 --floor 0.25 --thr
 // A plain version of the server with those options, written from the spec.
 data Model {
   starting_workers: Int = 1,
-  ever_joined: Set<Text> = Set(),
+  ever_joined: Set<Text> = Set(),  // since this start
+  is_wait_over: Bool = false,
   live: Set<Text> = Set(),
   losses: Map<Text, Int> = Map(),
   rates: List<F64> = [1.0],
@@ -763,7 +767,7 @@ fn Model.join(edit self, name: Str) -> Bool {
 
 fn Model.settle(edit self) {
   if @losses.is_empty() or @live.any(name => not @losses.has(name)) { return }
-  if @ever_joined.size < @starting_workers { return }
+  if @ever_joined.size < @starting_workers and not @is_wait_over { return }
   mean = F64(@losses.values().sum()) / F64(@losses.size)
   @losses.clear()
 
@@ -902,6 +906,7 @@ type Lag = Int where -1 <= it <= 3
 
 type Move =
   | join(Name)
+  | join_at(Name, steps_behind: Lag)
   | report(Name, Loss, steps_behind: Lag)
   | train_all(Loss)  // Every worker that isn't waiting reports the open step.
   | disconnect(Name)
@@ -913,12 +918,17 @@ data Clients { model: Model, waiting: Map<Text, Int> = Map() }
 
 fn Clients.is_ready(self, name: Str) -> Bool { @model.live.has(name) and not @waiting.has(name) }
 
-fn Clients.join(edit self, name: Str) {
-  open = @model.rates.size
-  if @model.join(name) {
-    expect send(name, "join {name}\n") == "rate {open} {@model.rates[open - 1]}\n"
+fn Clients.join(edit self, name: Str, checkpoint_step: Int? = none) {
+  step = checkpoint_step else @model.rates.size
+  if step < 1 { return }
+
+  line = if checkpoint_step is none { "join {name}\n" } else { "join {name} {step}\n" }
+  is_future = step > @model.rates.size
+  if not is_future and @model.join(name) {
+    expect send(name, line) == "rate {step} {@model.rates[step - 1]}\n"
   } else {
-    expect send("impostor", "join {name}\n") == "error name_taken\n"
+    word = if is_future { "future_step" } else { "name_taken" }
+    expect send("impostor", line) == "error {word}\n"
     close("impostor")
   }
 }
@@ -962,6 +972,22 @@ fn Model.status(self) -> Text {
     + " live {@live.size} reported {@losses.size}{names}\n"
 }
 
+fn Clients.play(edit self, move: Move) {
+  open = @model.rates.size
+  match move {
+    :join(worker) => @join(worker.name)
+    :join_at(worker, steps_behind) => @join(worker.name, open - steps_behind)
+    :report(worker, loss, steps_behind) => @report(worker.name, open - steps_behind, loss)
+    :train_all(loss) => for worker in Name.all { @report(worker.name, open, loss) }
+    :disconnect(worker) => @disconnect(worker.name)
+  }
+}
+
+fn Clients.check(edit self) {
+  for name in @model.live.keys() { expect receive(name) == @collect(name) }
+  expect send("operator", "status\n") == @model.status()
+}
+
 test "after each move, every worker and an operator have been told just what the model says" (
   moves: Moves,
   waits_for_two: Bool,
@@ -970,17 +996,157 @@ test "after each move, every worker and an operator have been told just what the
   with_server("{model_options} --workers {starting_workers}", () => {
     var clients = Clients { model: Model { starting_workers } }
     for move in [Move.join(:ann)] + moves {
-      open = clients.model.rates.size
-      match move {
-        :join(worker) => clients.join(worker.name)
-        :report(worker, loss, steps_behind) =>
-          clients.report(worker.name, open - steps_behind, loss)
-        :train_all(loss) => for worker in Name.all { clients.report(worker.name, open, loss) }
-        :disconnect(worker) => clients.disconnect(worker.name)
+      clients.play(move)
+      clients.check()
+    }
+  })
+}
+
+// ## Restarts among those moves
+
+type JobSize = Int where 1 <= it <= 3
+type Interruption = restart(Stop, workers: JobSize) | outlast_timeout
+type FewMoves = List<Move> where it.size <= 5
+type Rounds = List<(Interruption, Name, FewMoves)> where it.size <= 4
+
+fn Clients.restart(edit self, how: Stop, starting_workers: JobSize) {
+  stop(how)
+  start_saving("--floor 0.25 --threshold 0.5 --workers {starting_workers}")
+  self = Clients {
+    model: Model {
+      starting_workers,
+      rates: @model.rates,
+      best: @model.best,
+      bad_steps: @model.bad_steps,
+      cooldown_left: @model.cooldown_left,
+    },
+  }
+}
+
+// Lets more than the default timeout pass, while heartbeats keep every worker live.
+fn Clients.outlast_timeout(edit self) {
+  close("operator")
+  for time in [6m, 5m] {
+    for name in @model.live {
+      if @is_ready(name) { expect send(name, "status\n") == @model.status() }
+    }
+
+    wait(time, jumps: 2)
+  }
+
+  if @model.rates.size > 1 and not @model.ever_joined.is_empty() { @model.is_wait_over = true }
+  @model.settle()
+}
+
+test "through restarts, every worker and an operator are told just what the model says" (
+  first_moves: FewMoves,
+  rounds: Rounds,
+) with scenarios {
+  with_saving_server("--floor 0.25 --threshold 0.5", () => {
+    var clients = Clients { model: Model {} }
+    for move in [Move.join(:ann)] + first_moves {
+      clients.play(move)
+      clients.check()
+    }
+
+    for (interruption, first_back, moves) in rounds {
+      match interruption {
+        :restart(how, workers) => clients.restart(how, workers)
+        :outlast_timeout => clients.outlast_timeout()
       }
 
-      for name in clients.model.live.keys() { expect receive(name) == clients.collect(name) }
-      expect send("operator", "status\n") == clients.model.status()
+      clients.check()
+      for move in [Move.join(first_back)] + moves {
+        clients.play(move)
+        clients.check()
+      }
     }
+  })
+}
+
+type StepsAndStops = List<(F64, Stop?)> where it.size <= 8
+
+test "a run with restarts has exactly the rates and history of a run with none" (
+  steps: StepsAndStops,
+) with scenarios {
+  scenarios.run(main, settings: "--listen 127.0.0.1:8090 {run_options}".words().list(), () => {
+    join_all(["ann"])
+    reports = List.filled_by(steps.size, i => "report {i + 1} {steps[i].0}\n")
+    rates = reports.map(report => send("ann", report))
+    history = send("operator", "history\n")
+
+    start_saving()
+    join_all(["ann"])
+    for index, (_, how) in steps {
+      expect send("ann", reports[index]) == rates[index]
+      stop(how else continue)
+      start_saving()
+      expect send("ann", "join ann\n") == rates[index]
+    }
+
+    expect send("operator", "history\n") == history
+  })
+}
+
+// ## Crashes and a bad disk, at any write
+
+const halving_history = """
+  step 1 rate 1 loss 3 workers 2 improved
+  step 2 rate 1 loss 3 workers 2 cut
+  step 3 rate 0.5 loss 3 workers 2 cut
+
+  """
+
+// Reports steps 1 to 3, from the checkpoint at step 1, and returns what the worker was sent.
+fn try_to_train(name: Str, loss: Int) -> Text {
+  reports = List.filled_by(3, i => "report {i + 1} {loss}\n").join("")
+  send(name, "join {name} 1\n{reports}")
+}
+
+fn ended_steps() -> Int {
+  history = send("operator", "history\n").trim_suffix("end\n")
+  expect halving_history.starts_with(history)
+  history.count("\n")
+}
+
+test "whatever fails, a step that anyone was told of is kept, with each loss once" with scenarios {
+  arguments = saving("--rate 1 --factor 0.5 --patience 1 --workers 2").words().map(w => copy w)
+  rates = "rate 1 1\nrate 2 1\nrate 3 0.5\nrate 4 0.25\n"
+  scenarios.run(main, autostart: false, () => {
+    // Those two just end a connection. Its worker has then left, and steps rightly go on without
+    // it.
+    (ann, bo, status) = simulate(except: [:cancel, :task_panic], () => {
+      start(arguments)
+      told = tasks.all(
+        () => try_to_train("ann", 2),
+        () => try_to_train("bo", 4),
+        () => send("operator", "status\n".repeat(8)),
+      )
+      start(arguments)
+      told
+    })
+
+    drop_connections()
+    kept = ended_steps()
+    for told in [ann, bo] {
+      expect rates.starts_with(told) and told.count("\n") <= kept + 1
+    }
+
+    for line in status.lines() {
+      expect line.words().get(2)?.to_int() is some(step) and step <= kept + 1
+    }
+
+    // What that server showed has to last too, even if it was never synced before the crash.
+    power_loss()
+    start(arguments)
+    drop_connections()
+    expect ended_steps() == kept
+
+    replies = tasks.all(() => try_to_train("ann", 2), () => try_to_train("bo", 4))
+    expect replies.0 == rates and replies.1 == rates
+    power_loss()
+    start(arguments)
+    drop_connections()
+    expect ended_steps() == 3
   })
 }
