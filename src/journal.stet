@@ -32,6 +32,8 @@ pub data OtherSettings { saved: Settings }
 
 // Returns the folder's run, or begins one with these settings if it has none.
 pub fn open(folder: Path, settings: Settings) -> (Journal, Schedule) {
+  claim before wal.open_blocking(_, _, _) { io.lock returned _ and check returned _ }
+
   io.make_folders(folder)
   lock = io.lock("{folder}/", 0s) catch io.Error { reason: :busy, .. } {
     fail error.other("another server is using it")
@@ -75,6 +77,8 @@ fn Survey.add(edit self, record: [u8]) -> Bool {
 }
 
 fn check(saved: Survey, noted: u64?, given: Settings) {
+  claim if succeeds and saved.settings is some(settings) { settings == given }
+
   if noted is some(count) and saved.step_count < count {
     fail error.other("it's damaged: {count} steps were saved, and {saved.step_count} are left")
   }
@@ -88,8 +92,25 @@ fn check(saved: Survey, noted: u64?, given: Settings) {
   }
 }
 
+fn record_of(step: Step) -> List<u8> { bytes.encode(Entry.step(step.loss, step.worker_count)) }
+
+pub proof fn step_reads_back(step: Step) {
+  claim bytes.try_decode<Entry>(record_of(step)) is some(:step(loss, worker_count))
+    and identical(loss, step.loss)
+    and worker_count == step.worker_count
+}
+
 // Returns false for a record that can't be read.
 fn replay(edit restored: Schedule, record: [u8]) -> Bool {
+  claim if bytes.try_decode<Entry>(record) is some(:step(loss, worker_count)) {
+    restored.history.last() is some(step)
+      and identical(restored.history, (old restored).history + [step])
+      and identical(step.loss, loss)
+      and step.worker_count == worker_count
+  } else {
+    identical(restored, old restored)
+  }
+
   entry = bytes.try_decode<Entry>(record) else return false
   if entry is :step(loss, worker_count) { restored.end_step(loss, worker_count) }
   true
@@ -97,9 +118,21 @@ fn replay(edit restored: Schedule, record: [u8]) -> Bool {
 
 // Saves the steps that are new in `history`, and returns once they'd survive a power failure.
 pub fn Journal.save(edit self, history: [Step]) fails error.Error {
+  // Each new step is appended once, in order, and only counts as saved if that succeeded.
+  claim before wal.BlockingLog.append(_, record) {
+    history.get(old @saved_steps + wal.BlockingLog.append.calls.size) is some(step)
+      and record == record_of(step)
+  }
+
+  claim if succeeds {
+    @saved_steps == max(old @saved_steps, history.size)
+      and wal.BlockingLog.append.calls.size == @saved_steps - old @saved_steps
+      and wal.BlockingLog.append never failed
+  }
+
   while history.get(@saved_steps) is some(step) {
     @write_note() catch e { fail e.error() }
-    @log.append(bytes.encode(Entry.step(step.loss, step.worker_count)))
+    @log.append(record_of(step))
     @saved_steps += 1
   }
 }

@@ -80,16 +80,30 @@ pub fn time_start(timeout: Duration) {
 
 // Answers requests until the task is canceled.
 pub fn serve(edit run: Run, edit journal: Journal?) {
+  mailbox.serve(Owner, request => handle(edit run, edit journal, request))
+}
+
+fn handle(edit run: Run, edit journal: Journal?, request: Request) -> Reply {
   claim before Run.mark_full(_) { last has_room(_) returned false }
 
-  mailbox.serve(Owner, request => {
-    if request is :report(_, _, _) and not has_room(run) { run.mark_full() }
-    reply = answer(edit run, request) catch refusal { Reply.refused(refusal) }
-    if edit journal is some(opened) { save_or_quit(edit opened, run) }
-    Progress.publish(run.schedule.history.size)
-    if request is :join(_, _) and reply is not :refused(_) { Progress.publish_join() }
-    reply
-  })
+  // Every step that has ended is saved before a waiting worker is woken, and before any reply.
+  claim before Progress.publish(count) {
+    (old journal) is none or (last Journal.save(_, history) returned _ and count == history.size)
+  }
+
+  claim has_saved(journal, run.schedule.history.size)
+    and (journal is none) == ((old journal) is none)
+
+  if request is :report(_, _, _) and not has_room(run) { run.mark_full() }
+  reply = answer(edit run, request) catch refusal { Reply.refused(refusal) }
+  if edit journal is some(opened) { save_or_quit(edit opened, run) }
+  Progress.publish(run.schedule.history.size)
+  if request is :join(_, _) and reply is not :refused(_) { Progress.publish_join() }
+  reply
+}
+
+spec fn has_saved(journal: Journal?, steps: Int) -> Bool {
+  if journal is some(opened) { opened.saved_steps >= steps }
 }
 
 // Any later reply could show a step that wasn't saved, so the server can't go on without it.

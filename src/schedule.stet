@@ -214,3 +214,11 @@ pub proof fn rate_depends_only_on_earlier_losses(a: Schedule, b: Schedule, step:
 
   claim identical(a.rate_for(step), b.rate_for(step))
 }
+
+// A restart keeps only the options and the losses. Those are enough to give the same rate, best
+// loss, patience used and cooldown left, and so every later rate.
+pub proof fn losses_restore_the_state(a: Schedule, b: Schedule) {
+  require identical(a.settings, b.settings), identical(losses_of(a.history), losses_of(b.history))
+
+  claim identical(a.rate, b.rate) and identical(a.best, b.best) and a.count_after == b.count_after
+}
