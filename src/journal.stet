@@ -32,10 +32,10 @@ pub data OtherSettings { saved: Settings }
 
 // Returns the folder's run, or begins one with these settings if it has none.
 pub fn open(folder: Path, settings: Settings) -> (Journal, Schedule) {
-  claim before wal.open_blocking(_, _, _) { io.lock returned _ and check returned _ }
+  claim before wal.open_blocking(_, _, _) { io.Folder.lock returned _ and check returned _ }
 
   io.make_folders(folder)
-  lock = io.lock("{folder}/", 0s) catch io.Error { reason: :busy, .. } {
+  lock = io.Folder.open_to_edit(folder).lock(0s) catch io.Error { reason: :busy, .. } {
     fail error.other("another server is using it")
   }
 

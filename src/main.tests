@@ -483,6 +483,15 @@ test "the first command after a restart can read the history, whatever its losse
   })
 }
 
+test "the run is found however its folder is spelled" with scenarios {
+  folder = each("runs/one/", "runs/one/.", "./runs/one")
+  with_saving_server("", () => {
+    train_to_step_8()
+    start("--listen 127.0.0.1:8090 --data {folder} {run_options}".words().map(word => copy word))
+    expect send("again", "join ann\n") == "rate 8 0.25\n"
+  })
+}
+
 // Takes a new run with `run_options` to step 8, where its rate is 0.25 and its best loss is 4.
 fn train_to_step_8() {
   reports = List.filled_by(6, i => "report {i + 2} 4\n").join("")
