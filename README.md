@@ -14,8 +14,8 @@ A TCP server that decides the learning rate for data-parallel training workers. 
 | `--threshold` | 0.0001 | How far below the best a mean loss has to be to improve on it |
 | `--patience` | 10 | How many steps in a row without improvement bring a cut |
 | `--cooldown` | 0 | How many steps after a cut don't count against the patience |
-| `--workers` | 1 | How many workers have to join before step 1 can end. Set it to the size of your job, or the first to connect runs ahead |
-| `--timeout` | 10m | How long a worker may be silent before it's dropped. Set it above your slowest step |
+| `--workers` | 1 | How many workers have to join, after each start, before a step can end. Set it to the size of your job, or the first to connect runs ahead |
+| `--timeout` | 10m | How long a worker may be silent before it's dropped. Set it above your slowest step. It also limits the wait for `--workers` after a restart |
 | `--data` | | The folder that keeps the run through a restart. It's created if it's missing |
 
 One process serves one run. Without `--data`, nothing is saved, and a restart begins a new run.
@@ -37,6 +37,66 @@ for loss in [0.9, 0.5, 0.5, 0.5]:  # Train one step at `rate` here.
     step, rate = ask(f"report {step} {loss}")
 print(step, rate)  # 5 0.05
 ```
+
+## Keeping the run
+    tmp/main --listen 127.0.0.1:7400 --rate 0.1 --factor 0.5 --patience 2 --data runs/one
+
+Started again on that folder, after a shutdown, a kill or a power failure, the server carries on at the open step. It has the same history, rate, best loss, patience used and cooldown left. Each step is synced to disk before any reply shows that it has ended. Reports for the open step aren't kept, so workers send them again. To begin a new run, use another folder.
+
+After a restart nobody is live, and the open step waits until `--workers` different names have joined. If the run has an ended step, that wait is also over once `--timeout` has passed since the first join. Step 1 waits without limit.
+
+`--rate`, `--floor`, `--factor`, `--threshold`, `--patience` and `--cooldown` belong to the run from its first start. If one differs later, even by being left to its default, the server gives its saved value and exits with code 2. The other options may change.
+
+### Carrying on after a restart, or from a checkpoint
+This worker joins at the step that it's on, and repeats its report until it gets a rate. That's safe whether or not the step had ended.
+
+```python
+import socket, time
+
+server = None
+
+def ask(line):
+    print(line, file=server, flush=True)
+    reply = server.readline()
+    if not reply.endswith("\n") or reply.split()[1] in ("stopping", "name_taken"):
+        raise ConnectionError(reply)
+    word, *rest = reply.split()
+    assert word == "rate", rest
+    return float(rest[1])
+
+def get_rate(step, loss=None):
+    """Returns the rate for `step`, or, given that step's loss, for the next one."""
+    global server
+    while True:
+        try:
+            if server is None:
+                server = socket.create_connection(("127.0.0.1", 7400)).makefile("rw")
+                rate = ask(f"join ann {step}")
+                if loss is None:
+                    return rate
+            return ask(f"report {step} {loss}")
+        except OSError:
+            server = None
+            time.sleep(1)
+
+first_step = 1  # From a checkpoint that was taken after step 2, this is 3.
+rate = get_rate(first_step)
+for step in range(first_step, 5):
+    loss = [0.9, 0.5, 0.5, 0.5][step - 1]  # Train one step at `rate` here.
+    rate = get_rate(step, loss)
+print(rate)  # 0.05
+```
+
+A job that goes back to a checkpoint gets the same rates as before, whatever losses it now reports, until it reaches the open step. That also works without `--data`, for as long as the server runs.
+
+### Failures
+The server says why and exits with code 1, before it listens, if another server is using the folder, if it can't read or write the folder, or if the saved run is damaged or doesn't fit in memory. A refused start leaves the saved run as it was. If a step can't be saved, as on a full disk, nobody is shown it, and the server says why and exits with code 1.
+
+A last write that a crash cut short isn't damage, and is dropped. Some damage can't be told from that:
+- After a kill or a power failure, a last step that's damaged or missing may be taken for such a write. That step is then open again, even if workers were told the rate that followed it.
+- Losing more steps than that is noticed by a count in `run.count`, which isn't synced. If that file is gone or spoiled, or a power failure has left it out of date, damage that runs to the end of the log can lose the steps that it doesn't count.
+
+Copy or restore the folder whole, while no server is using it.
 
 ## The protocol
 A command is one line. Steps are numbered from 1.
@@ -79,17 +139,22 @@ These are about the task that owns the schedule, for any options, any losses and
 - The rate never rises, and never goes below the floor.
 - The rate is multiplied by the factor, as far as the floor, exactly when `--patience` steps in a row have had no improvement, not counting those up to the end of the latest cut's cooldown. Two cuts are at least the cooldown plus the patience apart.
 - A step's rate depends only on the options and the mean losses of earlier steps. It's the one that the plain rule in src/plain_rule.stet gives for those.
-- Once a step's rate is decided, no later report, join or departure changes it. A request for that step's rate is always answered, with that step and that rate, and a join gets the open step's.
-- A step ends exactly when every live worker has reported it, at least one worker has, and `--workers` different names have joined the run. A second report under one name changes no loss, and nor does a report for a step that has ended.
+- Once a step's rate is decided, no later report, join or departure changes it. A request for that step's rate is always answered, with that step and that rate, and a join gets the rate for the step that it names, or else the open step's. A join at a step that the run hasn't reached is refused as `future_step`, whoever has the name.
+- A step ends exactly when every live worker has reported it, at least one worker has, and the wait for `--workers` is over. That's when so many different names have joined since this start, or when the task is told to give up, which does nothing at step 1. Telling it at the right time is only tested. A second report under one name changes no loss, and nor does a report for a step that has ended.
 - The same reports for a step give the same mean, to the last bit, in any order.
 - A join or a departure never drops another worker or changes a reported loss, and a request that's refused changes nothing.
 - A live worker's report for a step that the run has reached is refused only for lack of memory. Then nobody's loss has been taken for that step, and no more steps end. Telling when memory is short is only tested.
 - A step that has ended is never changed, and a page of the history holds the steps that were asked for.
 - No index or number goes out of range as that task answers a request.
 
+These are about `--data`.
+- The task appends each step that has ended to the log, once and in order, and that has succeeded before it replies or wakes a waiting worker. That an append survives a crash is the promise of Stet's `server/wal`.
+- A step's record reads back with the same loss and number of workers, and restoring it adds just that step to the history.
+- The options and the losses are enough to give the same rate, best loss, patience used and cooldown left.
+
 One thing is proved about a connection: once a `report` has been parsed, its step and loss go to that task unchanged, and the only rate that's asked for is the next step's.
 
-The proofs stop there. They cover each request by itself, and say nothing of the text on the wire or of when a reply is sent.
+The proofs stop there. They cover each request by itself, and say nothing of the text on the wire, or of a restart as a whole.
 
 ## What's only tested
 - That the mean is the average of the losses.
@@ -99,4 +164,8 @@ The proofs stop there. They cover each request by itself, and say nothing of the
 - That a worker which disconnects, falls silent or stops reading stops being live, and that waiting workers are woken.
 - That workers which drop out, come back and repeat their reports are told just what a plain model says, and that what concurrent workers are told fits some order of their calls in that model.
 - Shutdown, and that it ends no step by dropping workers.
+- That a restart gives the same rates and history as a run with none, and that a step which anyone was told of survives a kill, a power failure or a failing disk at any write.
+- When the wait for `--workers` runs out after a restart, and that it doesn't during a shutdown.
+- Refusing a start for changed options, a folder that's in use, damage or lack of memory, and leaving the saved run as it was.
+- The built server restoring 100,000 steps, and a run that filled its memory.
 - The built server with 10,000 workers and their heartbeats, with a full history and with no room for another connection.
