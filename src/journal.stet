@@ -33,6 +33,7 @@ pub data OtherSettings { saved: Settings }
 // Returns the folder's run, or begins one with these settings if it has none.
 pub fn open(folder: Path, settings: Settings) -> (Journal, Schedule) {
   claim before wal.open_blocking(_, _, _) { io.Folder.lock returned _ and check returned _ }
+  claim if succeeds { result.0.saved_steps == result.1.history.size }
 
   io.make_folders(folder)
   lock = io.Folder.open_to_edit(folder).lock(0s) catch io.Error { reason: :busy, .. } {
