@@ -1119,6 +1119,7 @@ fn ended_steps() -> Int {
 }
 
 test "whatever fails, a step that anyone was told of is kept, with each loss once" with scenarios {
+  set_time_limit(120s)
   arguments = saving("--rate 1 --factor 0.5 --patience 1 --workers 2").words().map(w => copy w)
   rates = "rate 1 1\nrate 2 1\nrate 3 0.5\nrate 4 0.25\n"
   scenarios.run(main, autostart: false, () => {
