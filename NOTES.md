@@ -2,13 +2,12 @@
 
 ## Open questions about the spec
 Each has the answer that the program gives today.
-- **Is a start that then can't listen a run's first start?** Yes. The folder is checked before the server listens, and that saves the options. To change them before any step has ended, remove the folder.
-- **What does a connection that has joined get for `join NAME STEP`, if the run hasn't reached STEP?** `already_joined`, as for any second join.
+- **May `--window` change when a saved run is restarted?** No. It belongs to the run, like `--patience`, since another window would change rates and history that workers have been told (rules 8 and 9). A run that was saved before the option existed has a window of 1.
 
 ## Rules that must always hold
 1. Every worker gets the same rate for a given step, whatever order their reports arrive in.
 2. The rate never rises, and never goes below the floor.
-3. The rate is cut when the loss hasn't improved for the patience, and only then. After a cut, there's no other until the cooldown has passed and the patience has run out again.
+3. From step `--window` on, the rate is cut when the window's average hasn't improved for the patience, and only then. After a cut, there's no other until the cooldown has passed and the patience has run out again.
 4. A step's rate depends only on the reports for earlier steps. Once it's been given, nothing changes it.
 5. No step ends before every live worker has reported it, and nobody's loss is counted twice.
 6. A worker that has gone doesn't hold up the others.
@@ -17,13 +16,17 @@ Each has the answer that the program gives today.
 9. With `--data`, and given the same losses for each step, a run with restarts has exactly the rates and history of a run with none.
 10. Neither a stop nor a restart ends a step without a live worker's loss, or counts a loss twice.
 11. A refused start leaves the saved run as it was.
+12. A `warming` step never sets the best, counts against the patience or brings a cut.
+13. With `--window 1`, which is the default, each step is judged by exactly its own mean.
 
 ## Other rules that a user would notice
 - A step's rate is decided when the step before it ends, so the step's own losses only affect later rates.
-- The threshold is absolute. A step improves if its mean is below the best by at least the threshold.
+- The threshold is absolute. A step improves if its window's average is below the best by at least the threshold.
 - A gain that's under the threshold doesn't become the best, so small gains add up until together they reach it.
 - With a patience of 3, the third step in a row without improvement makes the cut. PyTorch would wait for a fourth.
-- Each worker's loss has the same weight in the mean.
+- Each worker's loss has the same weight in a step's mean.
+- A window's means are added from the oldest, and each has the same weight, however many workers its step had.
+- Neither a cut nor a restart empties the window.
 - A loss that a worker reported still counts if it leaves before the step ends.
 - A worker is live from when it joins until its connection ends or it has been silent for too long. So one that keeps sending heartbeats and never reports holds up the step without limit.
 - A name stays taken until its connection ends or times out. So if a worker's machine dies, its replacement and the others may wait for `--timeout`.
@@ -31,15 +34,18 @@ Each has the answer that the program gives today.
 - If fewer than `--workers` ever join, step 1 never ends, even after a restart. That includes a job that's larger than the server has room for, since it starts anyway, and tells the extra workers `busy`. Each connection needs a file descriptor and 128 KB of the memory limit.
 - After a restart at a later step, the wait for `--workers` is also over once `--timeout` has passed since the first join, even if that worker has left. It doesn't run out during a shutdown.
 - `join NAME STEP` makes the worker live at once, so the open step waits while it replays the earlier ones.
-- The six options that belong to a run are compared by value, so 1 and 1.0 are the same. A refused start names each one that differs.
+- The seven options that belong to a run are compared by value, so 1 and 1.0 are the same. A refused start names each one that differs.
+- A start that then can't listen is still a run's first start, and saves its options. To change them before any step has ended, remove the folder.
+- A connection that has joined gets `already_joined` for any second join, even at a step that the run hasn't reached.
 - Without `--data`, a worker that carries on after a restart is refused only if the new run hasn't reached its step. Otherwise it's taken for one of the new run's, and may see its rate rise.
 - If a step can't be saved, the server exits at once, with no error line to its clients. The step may still be there after a restart, with all its losses.
 - A worker that joins late is waited for from the open step on.
 - A report for a step that has ended changes nothing, and gets the rate that followed that step.
-- The first finite mean is an improvement. One that's infinite or NaN never is, and counts against the patience.
+- A mean that's infinite or NaN keeps its place in the window, but is left out of the average. Its own step never improves, and counts against the patience unless it's `warming` or `cooling`.
+- The first step that's judged, and whose mean and average are finite, is an improvement.
 - An improvement during a cooldown becomes the best, and doesn't shorten the cooldown.
 - At the floor there are no more cuts, and steps that don't improve are `stalled`.
-- Numbers are 64-bit floats, and round as those do. So 0.1 cut by 0.1 is 0.010000000000000002, a gain of exactly the threshold can fall just short, and losses whose sum overflows have an infinite mean.
+- Numbers are 64-bit floats, and round as those do. So 0.1 cut by 0.1 is 0.010000000000000002, a gain of exactly the threshold can fall just short, and losses whose sum overflows have an infinite mean. So does a window whose sum overflows, and its step doesn't improve.
 - Any input restarts a worker's `--timeout`, even part of a line, so `status` can be a heartbeat in a long step. The time doesn't run while it waits for the others.
 - A worker that stops reading a long reply is dropped after `--timeout` too, with no error line.
 - A worker that closes its sending side while it waits has left, and gets no rate.
