@@ -1,5 +1,6 @@
 // These tests run the real main on a simulated network and clock, so a wait takes no time and a
 // race can be repeated.
+import codec
 import concurrency_check { Call, Timing }
 import tasks
 import server/scenarios {
@@ -662,6 +663,34 @@ fn read_log() -> List<u8> {
   var log = scenarios.read_file_bytes(log_path) else panic("there's no log")
   while log.last() == 0 { _ = log.pop() }
   log
+}
+
+// The log that a build without --window wrote, with `run_options` and the losses 5, 4, 4 and 4.
+const old_log_in_hex: List<Text> = [
+  "0a323138343231333439362031200a0a3136343033353730333720313520c10e1386bf063022e38829af",
+  "fab4c1bae2000000000000f03f0102e2000000000000e03fe20000000000000000e22d431cebe2361a3f",
+  "0a0a3131363730353234333720383520c24bdde20000000000001440010a0a3833313735383236312031",
+  "313420c24bdde20000000000001040010a0a3932303633323135302031343320c24bdde2000000000000",
+  "1040010a0a313131383338313733322031373220c24bdde20000000000001040010a0a31373633333731",
+  "343032203d3230320a",
+]
+
+test "a run that was saved before there were windows carries on as it was" with scenarios {
+  log = codec.from_hex(old_log_in_hex.join("")) else panic("it's hex")
+  scenarios.run(main, autostart: false, files: [(log_path, log[..])], () => {
+    start_saving()
+    expect send("ann", "join ann\nreport 5 3\n") == "rate 5 0.5\nrate 6 0.5\n"
+    expect send("operator", "status\n").contains(" best 3 ")
+    expect send("operator", "history\n") == """
+      step 1 rate 1 loss 5 workers 1 improved
+      step 2 rate 1 loss 4 workers 1 improved
+      step 3 rate 1 loss 4 workers 1 stalled
+      step 4 rate 1 loss 4 workers 1 cut
+      step 5 rate 0.5 loss 3 workers 1 improved
+      end
+
+      """
+  })
 }
 
 type Damage = flip | cut | zeros | noise

@@ -4,19 +4,31 @@ import ./schedule { Settings }
 
 pub spec data State { rate: F64, best: F64?, bad_steps: Int, cooldown_left: Int }
 
-// The state once steps with these mean losses have ended.
+// The state once steps with these mean losses have ended. Until they fill the window, it's the
+// state that the run began with.
 pub spec fn after(settings: Settings, losses: [F64]) -> State {
-  if losses.last() is some(loss) {
-    next(settings, after(settings, losses[..losses.size - 1]), loss)
+  if losses.size >= settings.window and losses.last() is some(loss) {
+    next(settings, after(settings, losses[..losses.size - 1]), loss, average(settings, losses))
   } else {
     State { rate: settings.first_rate, best: none, bad_steps: 0, cooldown_left: 0 }
   }
 }
 
-spec fn next(settings: Settings, state: State, loss: F64) -> State {
+// The average of those that are finite among the last `window` losses.
+pub spec fn average(settings: Settings, losses: [F64]) -> F64 {
+  finite = losses[max(losses.size - settings.window, 0)..].filter(loss => loss.is_finite())
+  total(finite) / F64(finite.size)
+}
+
+// Adds from the oldest. The total of no losses is -0, since adding that changes no float.
+spec fn total(losses: [F64]) -> F64 {
+  if losses.last() is some(loss) { total(losses[..losses.size - 1]) + loss } else { -0.0 }
+}
+
+spec fn next(settings: Settings, state: State, loss: F64, judged: F64) -> State {
   cooldown_left = max(state.cooldown_left - 1, 0)
-  if beats(loss, state.best, settings.threshold) {
-    State { ..state, best: loss, bad_steps: 0, cooldown_left }
+  if loss.is_finite() and beats(judged, state.best, settings.threshold) {
+    State { ..state, best: judged, bad_steps: 0, cooldown_left }
   } else if state.cooldown_left > 0 {
     State { ..state, cooldown_left }
   } else if state.bad_steps + 1 >= settings.patience and lowered(settings, state) < state.rate {

@@ -8,6 +8,7 @@ pub type Rate = F64 where 0.0 <= it <= F64.max_value(), "must be 0 or more"
 pub type Factor = F64 where 0.0 < it < 1.0, "must be between 0 and 1"
 pub type Threshold = F64 where 0.0 <= it <= F64.max_value(), "must be 0 or more"
 pub type Patience = Int where it >= 1
+pub type Window = Int where 1 <= it <= 1000
 
 pub data Settings {
   first_rate: Rate,
@@ -16,10 +17,12 @@ pub data Settings {
   threshold: Threshold,
   patience: Patience,
   cooldown: Size,
+  window: Window = 1,  // A run that was saved without one judged each step by its own loss.
 } where floor <= first_rate
 
 pub type Outcome =
-  | improved  // The loss is the new best.
+  | warming   // The window isn't full yet, so the step wasn't judged.
+  | improved  // The window's average is the new best.
   | cooling   // It didn't improve, but the step was in a cooldown, so it doesn't count.
   | stalled   // It didn't improve.
   | cut       // It didn't improve and the patience ran out, so the next step has a lower rate.
@@ -31,10 +34,10 @@ pub type Schedule {
   pub readonly settings: Settings,
   pub readonly history: List<Step> = [],  // Step 1 is at index 0.
   pub readonly rate: Rate,                // for the open step
-  pub readonly best: F64? = none,         // the loss at the latest improvement
+  pub readonly best: F64? = none,         // the window's average at the latest improvement
 
-  // Only the steps after this one count against the patience. It's the latest improvement or the
-  // end of the latest cooldown, whichever is later.
+  // Only the steps after this one count against the patience. It's the latest step that was warming
+  // or improved, or the end of the latest cooldown, whichever is later.
   count_after: Int = 0,
 }
   // The rate never rises, and never goes below the floor.
@@ -85,7 +88,7 @@ spec fn agrees(plain: plain_rule.State, rate: F64, best: F64?, counted: Int) -> 
 // The last step that's excused from the patience because of this one, or 0 if there's none.
 spec fn count_resumes(settings: Settings, number: Int, step: Step) -> Int {
   match step.outcome {
-    :improved => number
+    :warming | :improved => number
     :cut => number + settings.cooldown
     :cooling | :stalled => 0
   }
@@ -122,10 +125,15 @@ pub fn Schedule.rate_for(self, step: StepNumber) -> Rate? {
 pub fn Schedule.end_step(edit self, loss: F64, worker_count: Size) {
   spec settings = old @settings
   spec number = (old @history).size + 1
-  spec has_improved = is_improvement(loss, old @best, settings.threshold)
+  spec is_warming = number < settings.window
+  spec average = plain_rule.average(settings, losses_of(old @history) + [loss])
+  spec has_improved =
+    not is_warming and loss.is_finite() and is_improvement(average, old @best, settings.threshold)
 
-  // The patience has run out if none of the last `patience` steps improved or was in a cooldown.
-  spec is_plateau = not has_improved
+  // The patience has run out if none of the last `patience` steps was warming, improved or was in a
+  // cooldown.
+  spec is_plateau = not is_warming
+    and not has_improved
     and number >= settings.patience
     and every index, step in old @history {
       count_resumes(settings, index + 1, step) <= number - settings.patience
@@ -133,21 +141,24 @@ pub fn Schedule.end_step(edit self, loss: F64, worker_count: Size) {
 
   // The rate is cut on a plateau, and only then.
   claim @rate == if is_plateau { reduced(old @rate, settings) } else { old @rate }
-  claim identical(@best, if has_improved { some(loss) } else { old @best })
+  claim identical(@best, if has_improved { some(average) } else { old @best })
 
   // The history gains this step, and nothing in it changes.
   claim @history.size == number and identical(@history[..number - 1], old @history)
   claim @history.last() is some(step)
     and identical(step, Step { rate: old @rate, loss, worker_count, outcome: step.outcome })
+    and (step.outcome is :warming) == is_warming
     and (step.outcome is :improved) == has_improved
     and (step.outcome is :cut) == (@rate < old @rate)
   claim identical(@settings, settings)
 
-  outcome = @outcome_of(loss)
+  judged = judged_loss(@history.last_items(@settings.window - 1), loss)
+  outcome = @outcome_of(judged)
   @history.push(Step { rate: @rate, loss, worker_count, outcome })
   match outcome {
+    :warming => @count_after = @history.size
     :improved => {
-      @best = loss
+      @best = judged
       @count_after = max(@count_after, @history.size)
     }
     :cut => {
@@ -158,8 +169,26 @@ pub fn Schedule.end_step(edit self, loss: F64, worker_count: Size) {
   }
 }
 
-fn Schedule.outcome_of(self, loss: F64) -> Outcome {
-  if is_improvement(loss, @best, @settings.threshold) { return :improved }
+// The average of the finite losses in a window, which holds the `earlier` steps and then `loss`. If
+// that loss isn't finite, it's returned as it is, so that its step can't improve.
+fn judged_loss(earlier: [Step], loss: F64) -> F64 {
+  if not loss.is_finite() { return loss }
+
+  // A running total would keep the rounding errors of steps that have left the window. Starting
+  // from -0 gives a window of one exactly its loss, even if that's -0.
+  var total = -0.0, count = 0
+  for step in earlier {
+    if not step.loss.is_finite() { continue }
+    total += step.loss
+    count += 1
+  }
+
+  (total + loss) / F64(count + 1)
+}
+
+fn Schedule.outcome_of(self, judged: F64) -> Outcome {
+  if @open_step() < @settings.window { return :warming }
+  if is_improvement(judged, @best, @settings.threshold) { return :improved }
 
   stalled_steps = @open_step() - @count_after
   if stalled_steps <= 0 { return :cooling }
