@@ -10,7 +10,7 @@ import server/listener
 import server/mailbox
 import ./journal { Journal, OtherSettings }
 import ./owner { Owner, Progress, StepCounter }
-import ./schedule { Factor, Patience, Rate, Schedule, Settings, Threshold }
+import ./schedule { Factor, Patience, Rate, Schedule, Settings, Threshold, Window }
 import ./talk
 import ./training { Run, WorkerCount }
 
@@ -25,6 +25,7 @@ data Options is cli.Cli {
   threshold: Threshold = 0.0001,  // how far below the best a loss has to be to improve on it
   patience: Patience = 10,        // how many steps in a row without improvement bring a cut
   cooldown: Size = 0,             // how many steps after a cut don't count against the patience
+  window: Window = 1,             // how many steps' losses are averaged to judge the latest
   workers: WorkerCount = 1,       // how many workers have to join before a step can end
   timeout: Timeout = 10m,         // how long a worker may be silent before it's dropped
   data: cli.File?,                // the folder that keeps the run through a restart
@@ -38,6 +39,7 @@ fn Options.settings(self) -> Settings {
     threshold: @threshold,
     patience: @patience,
     cooldown: @cooldown,
+    window: @window,
   }
 }
 
@@ -66,6 +68,7 @@ fn changed_options(saved: Settings, given: Settings) -> Text {
   if given.threshold != saved.threshold { changed.push("--threshold {saved.threshold}") }
   if given.patience != saved.patience { changed.push("--patience {saved.patience}") }
   if given.cooldown != saved.cooldown { changed.push("--cooldown {saved.cooldown}") }
+  if given.window != saved.window { changed.push("--window {saved.window}") }
   changed.join(" ")
 }
 

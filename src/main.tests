@@ -120,6 +120,9 @@ test "an option that's out of range is named, and the server doesn't start" with
     ("--rate 1 --threshold -1", "--threshold"),
     ("--rate 1 --patience 0", "--patience"),
     ("--rate 1 --cooldown -1", "--cooldown"),
+    ("--rate 1 --window 0", "--window"),
+    ("--rate 1 --window 1001", "--window"),
+    ("--rate 1 --window 2.5", "--window"),
     ("--rate 1 --workers 0", "--workers"),
     ("--rate 1 --workers 10001", "--workers"),
     ("--rate 1 --timeout 0s", "--timeout"),
@@ -394,6 +397,108 @@ test "without --data, after a restart, a worker can't carry on with the old run"
   })
 }
 
+// ## A window of losses
+
+// Starts a server that halves the rate after two steps without improvement, and has ann join it.
+fn with_ann(options: Str, scenario: fn()) {
+  with_server("--factor 0.5 --patience 2 {options}", () => {
+    join_all(["ann"])
+    scenario()
+  })
+}
+
+// ann reports these losses, for the steps from `first` on. Returns her replies.
+fn report_from(first: Int, losses: Str) -> List<Text> {
+  var reports = ""
+  for index, loss in losses.words().list() { reports.add("report {first + index} {loss}\n") }
+  send("ann", reports).lines().map(line => copy line)
+}
+
+// The last word of each step's line in the history.
+fn outcomes() -> Text {
+  history = send("operator", "history\n").trim_suffix("end\n")
+  history.lines().filter_map(line => line.words().last()).join(" ")
+}
+
+fn best() -> Text {
+  copy send("operator", "status\n").words().get(6) else panic("it's no status")
+}
+
+test "steps are warming until the window is full, and are then judged by its average"
+    with scenarios {
+  with_ann("--window 3", () => {
+    _ = report_from(1, "6 3")
+    expect send("operator", "status\n")
+      == "status step 3 rate 1 best none live 1 reported 0 awaiting ann\n"
+    expect report_from(3, "9 3 6 0").last() == "rate 7 1"
+    expect best() == "3"
+    expect send("operator", "history\n") == """
+      step 1 rate 1 loss 6 workers 1 warming
+      step 2 rate 1 loss 3 workers 1 warming
+      step 3 rate 1 loss 9 workers 1 improved
+      step 4 rate 1 loss 3 workers 1 improved
+      step 5 rate 1 loss 6 workers 1 stalled
+      step 6 rate 1 loss 0 workers 1 improved
+      end
+
+      """
+  })
+}
+
+test "with a window of 1, as by default, each step is judged by its own loss" with scenarios {
+  with_ann(each("--window 1", ""), () => {
+    expect report_from(1, "6 3 9 3 6 0").last() == "rate 7 0.5"
+    expect outcomes() == "improved improved stalled cut stalled improved"
+    expect best() == "0"
+  })
+}
+
+test "with a window, the patience, the cooldown and the floor still work step by step"
+    with scenarios {
+  with_ann("--window 2 --cooldown 1 --floor 0.3", () => {
+    replies = report_from(1, "4 ".repeat(10))
+    expect replies[3] == "rate 5 0.5" and replies[6] == "rate 8 0.3" and replies[9] == "rate 11 0.3"
+    expect outcomes() == "warming improved stalled cut cooling stalled cut cooling stalled stalled"
+  })
+}
+
+test "a cut doesn't empty the window" with scenarios {
+  with_ann("--window 2", () => {
+    expect report_from(1, "4 4 4 8 2 2").last() == "rate 7 0.5"
+    expect outcomes() == "warming improved stalled cut stalled improved"
+    expect best() == "2"
+  })
+}
+
+test "a mean that isn't finite keeps its place in the window, and is left out of the average"
+    with scenarios {
+  with_ann("--window 3", () => {
+    _ = report_from(1, "6 nan 2")
+    expect best() == "4"
+    _ = report_from(4, "inf 1")
+    expect best() == "1.5"
+    expect outcomes() == "warming warming improved stalled improved"
+  })
+}
+
+test "each step in a window has the same weight, however many workers it had" with scenarios {
+  with_ann("--window 2 --workers 2", () => {
+    expect report_from(1, "1") == []
+    expect send("bo", "join bo\nreport 1 3\n") == "rate 1 1\nrate 2 1\n"
+    close("bo")
+    expect report_from(2, "8") == ["rate 2 1", "rate 3 1"]
+    expect best() == "5"
+    expect send("operator", "history 2\n") == "step 2 rate 1 loss 8 workers 1 improved\nend\n"
+  })
+}
+
+test "the largest window has 1,000 steps" with scenarios {
+  with_ann("--window 1000", () => {
+    expect report_from(1, "4 ".repeat(1002)).last() == "rate 1003 0.5"
+    expect outcomes() == "warming ".repeat(999) + "improved stalled cut"
+  })
+}
+
 // ## Keeping the run
 
 const run_options = "--rate 1 --factor 0.5 --patience 2 --cooldown 1"
@@ -615,6 +720,7 @@ test "a start that changes one of the run's options exits with 2, and gives the 
       ("--rate 1 --factor 0.5 --patience 2 --cooldown 1 --threshold 0", "--threshold 0.0001"),
       ("--rate 1 --factor 0.5 --cooldown 1", "--patience 2"),
       ("--rate 1 --factor 0.5 --patience 2 --cooldown 2", "--cooldown 1"),
+      ("--rate 1 --factor 0.5 --patience 2 --cooldown 1 --window 2", "--window 1"),
       ("--rate 1", "--factor 0.5 --patience 2 --cooldown 1"),
     ] {
       expect_refusal(options, 2, "was started with {saved}\n")
