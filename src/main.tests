@@ -589,6 +589,22 @@ test "the first command after a restart can read the history, whatever its losse
   })
 }
 
+test "a restart keeps the window's losses, and can't change its size" with scenarios {
+  how = each(Stop.all)
+  with_saving_server("--window 3", () => {
+    join_all(["ann"])
+    _ = report_from(1, "6 nan")
+    stop(how)
+    for other in ["", "--window 1", "--window 4"] {
+      expect_refusal("{run_options} {other}", 2, "was started with --window 3\n")
+    }
+
+    start_saving("--window 3")
+    expect send("ann", "join ann\nreport 3 2\n") == "rate 3 1\nrate 4 1\n"
+    expect outcomes() == "warming warming improved" and best() == "4"
+  })
+}
+
 test "the run is found however its folder is spelled" with scenarios {
   folder = each("runs/one/", "runs/one/.", "./runs/one")
   with_saving_server("", () => {
@@ -783,7 +799,12 @@ const old_log_in_hex: List<Text> = [
 
 test "a run that was saved before there were windows carries on as it was" with scenarios {
   log = codec.from_hex(old_log_in_hex.join("")) else panic("it's hex")
-  scenarios.run(main, autostart: false, files: [(log_path, log[..])], () => {
+  spare = "\n{"-".repeat(62)}\n"  // The log's second file, which holds no records.
+  files = [(log_path, log[..]), ("runs/one/run.1", spare.bytes)]
+  scenarios.run(main, autostart: false, files: files, () => {
+    ended = run_command(saving("{run_options} --window 2"))
+    expect ended.exit_code == 2 and ended.stderr.contains("was started with --window 1\n")
+
     start_saving()
     expect send("ann", "join ann\nreport 5 3\n") == "rate 5 0.5\nrate 6 0.5\n"
     expect send("operator", "status\n").contains(" best 3 ")
@@ -890,13 +911,17 @@ type Act =
 
 const model_options = "--patience 2 --cooldown 1 --factor 0.5 --floor 0.25 --threshold 0.5"
 
+type ShortWindow = Int where 1 <= it <= 3
+
 // A plain version of the server with those options, written from the spec.
 data Model {
+  window: ShortWindow,
   starting_workers: Int = 1,
   ever_joined: Set<Text> = Set(),  // since this start
   is_wait_over: Bool = false,
   live: Set<Text> = Set(),
   losses: Map<Text, Int> = Map(),
+  means: List<F64> = [],
   rates: List<F64> = [1.0],
   best: F64? = none,
   bad_steps: Int = 0,
@@ -912,11 +937,16 @@ fn Model.join(edit self, name: Str) -> Bool {
 fn Model.settle(edit self) {
   if @losses.is_empty() or @live.any(name => not @losses.has(name)) { return }
   if @ever_joined.size < @starting_workers and not @is_wait_over { return }
-  mean = F64(@losses.values().sum()) / F64(@losses.size)
+  @means.push(F64(@losses.values().sum()) / F64(@losses.size))
   @losses.clear()
+  if @means.size < @window {
+    @rates.push(1.0)
+    return
+  }
 
-  if @best is none or (@best is some(best) and best - mean >= 0.5) {
-    @best = mean
+  average = @means.last_items(@window).sum() / F64(@window)
+  if @best is none or (@best is some(best) and best - average >= 0.5) {
+    @best = average
     @bad_steps = 0
   } else if @cooldown_left == 0 {
     @bad_steps += 1
@@ -983,8 +1013,9 @@ test "what concurrent workers and an operator are told fits some order of their 
   ann: Losses,
   bo: Losses,
   cy: Losses,
+  window: ShortWindow,
 ) with scenarios {
-  with_server(model_options, () => {
+  with_server("{model_options} --window {window}", () => {
     (a, b, c, operator) = tasks.all(
       () => train("ann", ann),
       () => train("bo", bo),
@@ -993,7 +1024,7 @@ test "what concurrent workers and an operator are told fits some order of their 
     )
     calls = concurrency_check.merge([a, b, c, operator])
     expect calls.all(call => call.result is not none)
-    expect concurrency_check.find_violation(Model {}, calls, Model.fits) is none
+    expect concurrency_check.find_violation(Model { window }, calls, Model.fits) is none
   })
 }
 
@@ -1135,10 +1166,11 @@ fn Clients.check(edit self) {
 test "after each move, every worker and an operator have been told just what the model says" (
   moves: Moves,
   waits_for_two: Bool,
+  window: ShortWindow,
 ) with scenarios {
   starting_workers = if waits_for_two { 2 } else { 1 }
-  with_server("{model_options} --workers {starting_workers}", () => {
-    var clients = Clients { model: Model { starting_workers } }
+  with_server("{model_options} --window {window} --workers {starting_workers}", () => {
+    var clients = Clients { model: Model { window, starting_workers } }
     for move in [Move.join(:ann)] + moves {
       clients.play(move)
       clients.check()
@@ -1155,10 +1187,12 @@ type Rounds = List<(Interruption, Name, FewMoves)> where it.size <= 4
 
 fn Clients.restart(edit self, how: Stop, starting_workers: JobSize) {
   stop(how)
-  start_saving("--floor 0.25 --threshold 0.5 --workers {starting_workers}")
+  start_saving("--floor 0.25 --threshold 0.5 --window {@model.window} --workers {starting_workers}")
   self = Clients {
     model: Model {
+      window: @model.window,
       starting_workers,
+      means: @model.means,
       rates: @model.rates,
       best: @model.best,
       bad_steps: @model.bad_steps,
@@ -1185,9 +1219,10 @@ fn Clients.outlast_timeout(edit self) {
 test "through restarts, every worker and an operator are told just what the model says" (
   first_moves: FewMoves,
   rounds: Rounds,
+  window: ShortWindow,
 ) with scenarios {
-  with_saving_server("--floor 0.25 --threshold 0.5", () => {
-    var clients = Clients { model: Model {} }
+  with_saving_server("--floor 0.25 --threshold 0.5 --window {window}", () => {
+    var clients = Clients { model: Model { window } }
     for move in [Move.join(:ann)] + first_moves {
       clients.play(move)
       clients.check()
@@ -1212,19 +1247,21 @@ type StepsAndStops = List<(F64, Stop?)> where it.size <= 8
 
 test "a run with restarts has exactly the rates and history of a run with none" (
   steps: StepsAndStops,
+  window: ShortWindow,
 ) with scenarios {
-  scenarios.run(main, settings: "--listen 127.0.0.1:8090 {run_options}".words().list(), () => {
+  arguments = "--listen 127.0.0.1:8090 {run_options} --window {window}"
+  scenarios.run(main, settings: arguments.words().list(), () => {
     join_all(["ann"])
     reports = List.filled_by(steps.size, i => "report {i + 1} {steps[i].0}\n")
     rates = reports.map(report => send("ann", report))
     history = send("operator", "history\n")
 
-    start_saving()
+    start_saving("--window {window}")
     join_all(["ann"])
     for index, (_, how) in steps {
       expect send("ann", reports[index]) == rates[index]
       stop(how else continue)
-      start_saving()
+      start_saving("--window {window}")
       expect send("ann", "join ann\n") == rates[index]
     }
 
