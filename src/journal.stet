@@ -61,9 +61,18 @@ fn survey(folder: Path) -> Survey {
   var saved = Survey {}
   wal.read(folder, log_name, record => saved.add(record)) catch e {
     if e.cause is not :missing { fail e }
+    if has_written_log(folder) {
+      fail error.other("it's damaged: one of its log's files is gone")
+    }
   }
 
   saved
+}
+
+// A log is two files, and reads as missing if either is. But opening it would replay the other,
+// with settings that weren't checked. A crash during the first start can only leave that one empty.
+fn has_written_log(folder: Path) -> Bool {
+  [0, 1].any(half => io.stat("{folder}/{log_name}.{half}") is some(file) and file.size > 0)
 }
 
 // Returns false for a record that can't come next.

@@ -854,6 +854,23 @@ test "a run whose log is gone isn't taken for a new one" with scenarios {
   })
 }
 
+test "a run that has lost its note and one of its log's files is refused, whatever the options"
+    with scenarios {
+  with_saving_server("", () => {
+    train_to_step_8()
+    kill()
+    for name in [each("run.0", "run.1"), "run.count"] { scenarios.remove_file("runs/one/{name}") }
+    expect_refusal("{run_options} {each("", "--window 2")}", 1, "damaged")
+  })
+}
+
+test "a first start that crashed between making the log's two files is no damage" with scenarios {
+  scenarios.run(main, autostart: false, files: [(log_path, "".bytes)], () => {
+    start_saving()
+    join_all(["ann"])
+  })
+}
+
 test "a broken last step is a write that was cut short after a crash, and damage after a shutdown"
     with scenarios {
   (how, damage) = (each(Stop.all), each(Damage.all))
