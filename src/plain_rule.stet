@@ -16,12 +16,14 @@ pub spec fn after(settings: Settings, losses: [F64]) -> State {
 
 // The average of those that are finite among the last `window` losses.
 pub spec fn average(settings: Settings, losses: [F64]) -> F64 {
-  finite = losses[max(losses.size - settings.window, 0)..].filter(loss => loss.is_finite())
-  total(finite) / F64(finite.size)
+  counted = finite(losses[max(losses.size - settings.window, 0)..])
+  total(counted) / F64(counted.size)
 }
 
+pub spec fn finite(losses: [F64]) -> [F64] { losses.filter(loss => loss.is_finite()) }
+
 // Adds from the oldest. The total of no losses is -0, since adding that changes no float.
-spec fn total(losses: [F64]) -> F64 {
+pub spec fn total(losses: [F64]) -> F64 {
   if losses.last() is some(loss) { total(losses[..losses.size - 1]) + loss } else { -0.0 }
 }
 

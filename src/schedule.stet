@@ -59,6 +59,19 @@ pub type Schedule {
     }
   }
 
+  // The steps before the window is full are warming, and no others. They leave the best unset and
+  // the rate alone, and a whole patience has to follow them before a cut.
+  claim every index, step in @history {
+    (step.outcome is :warming) == (index + 1 < @settings.window)
+  }
+  claim if @history.size < @settings.window { @best is none and @rate == @settings.first_rate }
+  claim every index, step in @history {
+    if step.outcome is :cut { index + 1 >= @settings.window - 1 + @settings.patience }
+  }
+
+  // No later average could beat a best that's NaN or -inf.
+  claim if @best is some(low) { low.is_finite() }
+
   // `count_after` is what its comment says.
   claim 0 <= @count_after <= @history.size + @settings.cooldown
   claim every index, step in @history { count_resumes(@settings, index + 1, step) <= @count_after }
@@ -152,7 +165,7 @@ pub fn Schedule.end_step(edit self, loss: F64, worker_count: Size) {
     and (step.outcome is :cut) == (@rate < old @rate)
   claim identical(@settings, settings)
 
-  judged = judged_loss(@history.last_items(@settings.window - 1), loss)
+  judged = judged_loss(@settings, @history, loss)
   outcome = @outcome_of(judged)
   @history.push(Step { rate: @rate, loss, worker_count, outcome })
   match outcome {
@@ -169,20 +182,32 @@ pub fn Schedule.end_step(edit self, loss: F64, worker_count: Size) {
   }
 }
 
-// The average of the finite losses in a window, which holds the `earlier` steps and then `loss`. If
-// that loss isn't finite, it's returned as it is, so that its step can't improve.
-fn judged_loss(earlier: [Step], loss: F64) -> F64 {
+// The average of the finite losses in the window that ends with `loss`. If that loss isn't finite,
+// it's returned as it is, so that its step can't improve.
+fn judged_loss(settings: Settings, history: [Step], loss: F64) -> F64 {
+  claim identical(
+    result,
+    if loss.is_finite() { plain_rule.average(settings, losses_of(history) + [loss]) } else { loss },
+  )
+  claim if settings.window == 1 { identical(result, loss) }
+
   if not loss.is_finite() { return loss }
+  earlier = history.last_items(settings.window - 1)
 
   // A running total would keep the rounding errors of steps that have left the window. Starting
   // from -0 gives a window of one exactly its loss, even if that's -0.
   var total = -0.0, count = 0
-  for step in earlier {
+  for at, step in earlier {
+    invariant count == plain_rule.finite(losses_of(earlier[..at])).size
+    invariant identical(total, plain_rule.total(plain_rule.finite(losses_of(earlier[..at]))))
+
     if not step.loss.is_finite() { continue }
     total += step.loss
     count += 1
   }
 
+  prove if settings.window == 1 { identical(total, -0.0) and count == 0 }
+  prove identical((-0.0 + loss) / 1.0, loss)
   (total + loss) / F64(count + 1)
 }
 
