@@ -21,7 +21,7 @@ fn main() {
   check_crowd_near_limit(port)
   check_broken_connections(port)
   check_full_listener(port)
-  check_long_saved_run(port)
+  for window in [1, 1000] { check_long_saved_run(port, window) }
   check_saved_run_near_limit(port)
 }
 
@@ -280,9 +280,9 @@ fn check_full_listener(port: net.Port) {
 
 // Saves a run whose every loss is 2. A sync for each step would be slow, so the server only ends
 // the first, and that record is then repeated.
-fn save_run(port: net.Port, folder: Path, steps: Size) {
+fn save_run(port: net.Port, folder: Path, steps: Size, window: Int = 1) {
   io.remove_tree("sample")
-  with_server(port, "--floor 1 --data sample", "4G", () => {
+  with_server(port, "--floor 1 --window {window} --data sample", "4G", () => {
     expect_lines(connect_and_send(port, "join ann\nreport 1 2\n"), ["rate 1 1", "rate 2 1"])
   })
 
@@ -309,15 +309,24 @@ fn save_run(port: net.Port, folder: Path, steps: Size) {
 }
 
 // The server is killed after each step, and has to be back quickly with all of them.
-fn check_long_saved_run(port: net.Port) {
-  save_run(port, "long", 100_000)
+fn check_long_saved_run(port: net.Port, window: Int) {
+  save_run(port, "long-{window}", 100_000, window)
   for step in 100_001..=100_003 {
     began = Clock.monotonic()
-    server = start_server(port, "--floor 1 --data long", "4G")
+    server = start_server(port, "--floor 1 --window {window} --data long-{window}", "4G")
     expect_lines(
       connect_and_send(port, "history\n"),
       List.filled_by(step - 1, i => {
-        "step {i + 1} rate 1 loss 2 workers 1 {if i == 0 { "improved" } else { "stalled" }}"
+        number = i + 1
+        outcome = if number < window {
+          "warming"
+        } else if number == window {
+          "improved"
+        } else {
+          "stalled"
+        }
+
+        "step {number} rate 1 loss 2 workers 1 {outcome}"
       }) + ["end"],
     )
     taken = Clock.monotonic() - began
