@@ -1,6 +1,6 @@
 # Plateau reduction server
 
-A TCP server that decides the learning rate for data-parallel training workers. Each worker reports its loss for a step, and gets the rate for the next one. Once every live worker has reported, the server averages their losses, and cuts the rate if that mean has stopped improving.
+A TCP server that decides the learning rate for data-parallel training workers. Each worker reports its loss for a step, and gets the rate for the next one. Once every live worker has reported, the server averages their losses, and cuts the rate if that mean, or its average over the last `--window` steps, has stopped improving.
 
     stet build
     tmp/main --listen 127.0.0.1:7400 --rate 0.1 --factor 0.5 --patience 2
@@ -11,9 +11,10 @@ A TCP server that decides the learning rate for data-parallel training workers. 
 | `--rate` | | The rate for step 1 |
 | `--floor` | 0 | The lowest rate |
 | `--factor` | 0.1 | What a cut multiplies the rate by |
-| `--threshold` | 0.0001 | How far below the best a mean loss has to be to improve on it |
+| `--threshold` | 0.0001 | How far below the best the window's average loss has to be to improve on it |
 | `--patience` | 10 | How many steps in a row without improvement bring a cut |
 | `--cooldown` | 0 | How many steps after a cut don't count against the patience |
+| `--window` | 1 | How many steps' mean losses are averaged to judge the latest, from 1 to 1,000 |
 | `--workers` | 1 | How many workers have to join, after each start, before a step can end. Set it to the size of your job, or the first to connect runs ahead |
 | `--timeout` | 10m | How long a worker may be silent before it's dropped. Set it above your slowest step. It also limits the wait for `--workers` after a restart |
 | `--data` | | The folder that keeps the run through a restart. It's created if it's missing |
@@ -38,14 +39,23 @@ for loss in [0.9, 0.5, 0.5, 0.5]:  # Train one step at `rate` here.
 print(step, rate)  # 5 0.05
 ```
 
+## Noisy losses
+Use `--window` when each report is the loss of one minibatch. Those are noisy, so one lucky step sets a best that the next ones can't beat, and the rate is cut while training is still going well. The sign is early cuts in `history`, with losses that jump about but are still falling. If each report is already smooth, such as a validation loss for an epoch, leave it at 1.
+
+With `--window N`, a step is judged by the average of the last N steps' mean losses, including its own. That average has to beat the best by the threshold, and is what `status` shows as `best`. The `loss` in the history is still the step's own mean. Steps before step N aren't judged, and are `warming`.
+
+A larger window smooths more, but takes about N steps longer to notice a plateau. A cut doesn't empty it, so for a while it still holds losses from the old rate. A `--cooldown` of about N lets those pass before the patience counts again.
+
 ## Keeping the run
     tmp/main --listen 127.0.0.1:7400 --rate 0.1 --factor 0.5 --patience 2 --data runs/one
 
-Started again on that folder, after a shutdown, a kill or a power failure, the server carries on at the open step. It has the same history, rate, best loss, patience used and cooldown left. Each step is synced to disk before any reply shows that it has ended. Reports for the open step aren't kept, so workers send them again. To begin a new run, use another folder.
+Started again on that folder, after a shutdown, a kill or a power failure, the server carries on at the open step. It has the same history, rate, best loss, window of losses, patience used and cooldown left. Each step is synced to disk before any reply shows that it has ended. Reports for the open step aren't kept, so workers send them again. To begin a new run, use another folder.
 
 After a restart nobody is live, and the open step waits until `--workers` different names have joined. If the run has an ended step, that wait is also over once `--timeout` has passed since the first join. Step 1 waits without limit.
 
-`--rate`, `--floor`, `--factor`, `--threshold`, `--patience` and `--cooldown` belong to the run from its first start. If one differs later, even by being left to its default, the server gives its saved value and exits with code 2. The other options may change.
+`--rate`, `--floor`, `--factor`, `--threshold`, `--patience`, `--cooldown` and `--window` belong to the run from its first start. If one differs later, even by being left to its default, the server gives its saved value and exits with code 2. The other options may change.
+
+A run that was saved before `--window` existed has a window of 1. A build from before then can't open a run that this one began.
 
 ### Carrying on after a restart, or from a checkpoint
 This worker joins at the step that it's on, and repeats its report until it gets a rate. That's safe whether or not the step had ended.
@@ -117,7 +127,7 @@ After the worker above, `history` gives:
     step 4 rate 0.1 loss 0.5 workers 1 cut
     end
 
-A step in a cooldown that doesn't improve is `cooling`.
+A step in a cooldown that doesn't improve is `cooling`, and one before step `--window` is `warming`.
 
 A worker leaves by closing its connection. If it loses the connection, it can join again under the same name and repeat its last report, which is never counted twice. It gets `name_taken` until the server has seen the old connection end, so it should try again.
 
@@ -137,7 +147,9 @@ Any other reply is `error WORD`, and the server then closes the connection:
 ## What's proved
 These are about the task that owns the schedule, for any options, any losses and any requests.
 - The rate never rises, and never goes below the floor.
-- The rate is multiplied by the factor, as far as the floor, exactly when `--patience` steps in a row have had no improvement, not counting those up to the end of the latest cut's cooldown. Two cuts are at least the cooldown plus the patience apart.
+- The steps before step `--window` are `warming`, and no others are. They set no best, bring no cut and don't count against the patience.
+- A later step improves exactly when its own mean is finite, and the average of its window's finite means, added from the oldest, is finite and beats any best by the threshold. That average is then the best. With a window of 1, it's the step's own mean, to the last bit.
+- The rate is multiplied by the factor, as far as the floor, exactly when `--patience` steps in a row have had no improvement, not counting those that were warming, or those up to the end of the latest cut's cooldown. Two cuts are at least the cooldown plus the patience apart.
 - A step's rate depends only on the options and the mean losses of earlier steps. It's the one that the plain rule in src/plain_rule.stet gives for those.
 - Once a step's rate is decided, no later report, join or departure changes it. A request for that step's rate is always answered, with that step and that rate, and a join gets the rate for the step that it names, or else the open step's. A join at a step that the run hasn't reached is refused as `future_step`, whoever has the name.
 - A step ends exactly when every live worker has reported it, at least one worker has, and the wait for `--workers` is over. That's when so many different names have joined since this start, or when the task is told to give up, which does nothing at step 1. Telling it at the right time is only tested. A second report under one name changes no loss, and nor does a report for a step that has ended.
@@ -157,7 +169,7 @@ One thing is proved about a connection: once a `report` has been parsed, its ste
 The proofs stop there. They cover each request by itself, and say nothing of the text on the wire, or of a restart as a whole.
 
 ## What's only tested
-- That the mean is the average of the losses.
+- That a step's mean is the average of its workers' losses.
 - The options: their defaults, and that they reach the schedule. Their ranges are checked when the server starts.
 - The loop that hands each request to the one run, and each reply to its connection.
 - The protocol: reading commands, the error words, and writing rates, the status and the history, whose numbers read back exactly. Also that the history's pages join up, which steps it calls `cooling` and which `stalled`, and the counts and names in the status.
@@ -167,5 +179,6 @@ The proofs stop there. They cover each request by itself, and say nothing of the
 - That a restart gives the same rates and history as a run with none, and that a step which anyone was told of survives a kill, a power failure or a failing disk at any write.
 - When the wait for `--workers` runs out after a restart, and that it doesn't during a shutdown.
 - Refusing a start for changed options, a folder that's in use, damage or lack of memory, and leaving the saved run as it was.
-- The built server restoring 100,000 steps, and a run that filled its memory.
+- That a run which was saved before `--window` existed still opens.
+- The built server restoring 100,000 steps, with the smallest window and the largest, and a run that filled its memory.
 - The built server with 10,000 workers and their heartbeats, with a full history and with no room for another connection.
