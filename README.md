@@ -148,13 +148,16 @@ Any other reply is `error WORD`, and the server then closes the connection:
 These are about the task that owns the schedule, for any options, any losses and any requests.
 - The rate never rises, and never goes below the floor.
 - The steps before step `--window` are `warming`, and no others are. They set no best, bring no cut and don't count against the patience.
-- A later step improves exactly when its own mean is finite, and the average of its window's finite means, added from the oldest, is finite and beats any best by the threshold. That average is then the best. With a window of 1, it's the step's own mean, to the last bit.
-- The rate is multiplied by the factor, as far as the floor, exactly when `--patience` steps in a row have had no improvement, not counting those that were warming, or those up to the end of the latest cut's cooldown. Two cuts are at least the cooldown plus the patience apart.
+- A later step is judged by the average of its window's finite means, added from the oldest. With a window of 1, that's the step's own mean, to the last bit.
+- That step improves exactly when its mean and that average are finite, and the average beats the best, if there is one, by the threshold. The average is then the best.
+- The rate is multiplied by the factor, as far as the floor, exactly when `--patience` steps in a row haven't improved. The count starts after warming, and again after each cut's cooldown. So two cuts are at least the cooldown plus the patience apart.
 - A step's rate depends only on the options and the mean losses of earlier steps. It's the one that the plain rule in src/plain_rule.stet gives for those.
-- Once a step's rate is decided, no later report, join or departure changes it. A request for that step's rate is always answered, with that step and that rate, and a join gets the rate for the step that it names, or else the open step's. A join at a step that the run hasn't reached is refused as `future_step`, whoever has the name.
-- A step ends exactly when every live worker has reported it, at least one worker has, and the wait for `--workers` is over. That's when so many different names have joined since this start, or when the task is told to give up, which does nothing at step 1. Telling it at the right time is only tested. A second report under one name changes no loss, and nor does a report for a step that has ended.
+- Once a step's rate is decided, no later report, join or departure changes it, and a request for it always gets it.
+- A join that's accepted gets the rate for the step that it names, or else for the open step. One at a step that the run hasn't reached is refused as `future_step`.
+- A step ends exactly when every live worker has reported it, at least one worker has, and the wait for `--workers` is over. When that wait is over is only tested.
+- A second report under one name changes no loss, and nor does a report for a step that has ended.
 - The same reports for a step give the same mean, to the last bit, in any order.
-- A join or a departure never drops another worker or changes a reported loss, and a request that's refused changes nothing.
+- A join or a departure never drops another worker or changes a reported loss. A request that's refused changes nothing itself, but its connection is then closed, so its worker leaves.
 - A live worker's report for a step that the run has reached is refused only for lack of memory. Then nobody's loss has been taken for that step, and no more steps end. Telling when memory is short is only tested.
 - A step that has ended is never changed, and a page of the history holds the steps that were asked for.
 - No index or number goes out of range as that task answers a request.
@@ -164,7 +167,7 @@ These are about `--data`.
 - A step's record reads back with the same loss and number of workers, and restoring it adds just that step to the history.
 - The options and the losses are enough to give the same rate, best loss, patience used and cooldown left.
 
-One thing is proved about a connection: once a `report` has been parsed, its step and loss go to that task unchanged, and the only rate that's asked for is the next step's.
+One thing is proved about a connection: any report that it passes to that task has the step and loss that were read, and the only rate that it then asks for is the next step's. That it passes on every report, under the right worker's name, is only tested.
 
 The proofs stop there. They cover each request by itself, and say nothing of the text on the wire, or of a restart as a whole.
 
@@ -177,7 +180,7 @@ The proofs stop there. They cover each request by itself, and say nothing of the
 - That workers which drop out, come back and repeat their reports are told just what a plain model says, and that what concurrent workers are told fits some order of their calls in that model.
 - Shutdown, and that it ends no step by dropping workers.
 - That a restart gives the same rates and history as a run with none, and that a step which anyone was told of survives a kill, a power failure or a failing disk at any write.
-- When the wait for `--workers` runs out after a restart, and that it doesn't during a shutdown.
+- That the wait for `--workers` lasts until so many different names have joined. Also when it runs out after a restart, and that it doesn't at step 1 or during a shutdown.
 - Refusing a start for changed options, a folder that's in use, damage or lack of memory, and leaving the saved run as it was.
 - That a run which was saved before `--window` existed still opens.
 - The built server restoring 100,000 steps, with the smallest window and the largest, and a run that filled its memory.
