@@ -1,5 +1,48 @@
 # Reviews
 
+## 2027-01-07, second review, at 06903a5
+One new bug. The code is as it was at the first review, below, so that one's bug is still there too.
+
+### Bug: stopping the server together with its workers saves a step with only some of its losses
+**Input.** Start `tmp/main --listen 127.0.0.1:7400 --rate 1 --factor 0.5 --patience 1 --workers 2 --data run` on a new folder. ann and bo join from separate processes, and both report 5 for step 1. ann sends `report 2 6`, while bo is still training. Then run `kill SERVER_PID BO_PID`, which sends SIGTERM to the server first. Start the server again in the same way. Both workers join at step 2, and report 6 and 0.
+
+**Right answer.** ann gets `error stopping`, and step 2 stays open. After the restart it's `step 2 rate 1 loss 3 workers 2 improved`, and both get `rate 3 1`. That's what happens if only the server is stopped, or if it gets SIGKILL. Rules 7 and 10 of NOTES.md say that a shutdown ends no step with only some of its losses. NOTES.md also says that a worker which goes once a shutdown has begun still counts as live.
+
+**What it did.** After the signal, it told ann `rate 3 0.5`, in 30 tries of 30, and exited with 0 and no warning. It saved `step 2 rate 1 loss 6 workers 1 cut`. After the restart, bo's 0 was ignored, and the cut stood for good.
+
+| How the job was stopped | Tries that saved the step without bo |
+|-|-|
+| One SIGTERM to the process group of the server and both workers | 50 of 50 |
+| `kill SERVER_PID ANN_PID BO_PID` | 48 of 50 |
+| SIGTERM to a paused server, then to the workers 0.2 s later, and then SIGCONT | 20 of 20 |
+| SIGTERM to the server, and to the workers 1, 5 or 20 ms later | 0 of 60 |
+| SIGTERM to the server, and the workers killed once it has exited | 0 of 50 |
+
+So a worker has to go within about a millisecond of the signal, but that's just what happens when a whole job is preempted. In a running job of four workers whose group got SIGTERM at a random time, the last saved step had fewer than four losses in 18 tries of 40. SIGINT does it too, if the worker's connection closes as quickly.
+
+Unlike item 2 of the first review, the server had been told to stop before any worker went.
+
+### For the owner to decide
+README.md or NOTES.md allows each of these. Each was seen, and could hurt a user.
+1. **`--workers` doesn't protect a job that restarts while the server stays up.** With `--workers 2 --patience 1` and a best of 5, both workers left between steps. ann came back first, reported 6, and ended step 2 alone with a cut. bo's 0 got a rate, but wasn't counted. README.md suggests this way of going back to a checkpoint. Should the wait begin again once nobody is live?
+2. **A connection that drops for a moment loses its worker's loss.** In the same setup, ann had reported 6 when bo's connection closed. He joined again at once and reported 0, but the step had ended with a cut. Nothing told him. Should a worker have a short time to come back?
+3. **One worker's NaN outweighs all the others.** With `--patience 2`, one worker reported `nan` while the other's losses fell from 9 to 5. No step improved, and there were two cuts. Neither `status` nor `history` says which worker it was.
+4. **Small losses never improve under the default threshold.** Losses that began at 0.000072 and fell by a fifth at every step brought three cuts in 40 steps, since the threshold is an absolute 0.0001.
+5. **With the default floor, the rate reaches exactly 0.** With `--rate 0.1` and a flat loss, that was at step 3,232. It can never rise again, and workers get no warning.
+
+### What else was tried
+All of it was on the built server, and showed nothing wrong.
+- 300 starts of a saved run of 100,000 steps, each stopped at a random time by SIGKILL, SIGTERM or SIGHUP. The history and status were the same afterward.
+- Four first starts at once on one new folder, 40 times. One won each time, and its options were the saved ones.
+- A run passed between this build and the one from before `--window`, in both directions.
+- `--data` as an empty word, `-`, `.` or a device, and a folder with someone else's `run.0` or `run.1`. Someone else's `run.count` is written over, though.
+- `touch`, `chmod`, and backups by copy or by hard link, while the folder was in use.
+- Saving steps while other clients took every connection, with as few as 32 file descriptors.
+- 60,000 workers that joined and were reset, one after another, under a limit of 16M.
+- A worker that sent 200,000 reports ahead of a slow one, one that closed with input unread while it waited, and ones that hung with histories of several sizes unread.
+- Names that look like paths, URLs or the protocol's own words, such as `/job:worker/task:0`.
+- A run that filled a gigabyte, without `--data`. It stopped cleanly after 10,369,283 steps, and its whole history could be read.
+
 ## 2027-01-07, at b1a2460
 One bug, which only a run that's near its memory limit meets. No wrong rate was seen.
 
