@@ -916,6 +916,137 @@ test "a folder that can't be made or written is refused with 1" with scenarios {
   })
 }
 
+// ## A job that stops, restarts or loses a connection
+
+// Like `send`, but it only waits 5 ms, for tests in which the time matters.
+fn send_briefly(connection: Str, text: Str) -> Text {
+  write_bytes_until(connection, text, 5ms, _ => false).bytes().utf8_lossy()
+}
+
+// Expects nothing on the connection until `time` has passed, and then `reply`.
+fn expect_after(time: Duration, connection: Str, reply: Str) {
+  wait(time - 20ms)
+  expect send_briefly(connection, "") == ""
+  wait(40ms)
+  expect send_briefly(connection, "") == reply
+}
+
+fn status() -> Text { send_briefly("operator", "status\n") }
+
+fn start_job(options: Str = "--data runs/one") {
+  arguments = "--listen 127.0.0.1:8090 --rate 1 --factor 0.5 --patience 1 --workers 2 {options}"
+  start(arguments.words().map(word => copy word))
+  drop_connections()
+}
+
+// ann and bo have each reported 5 for step 1. Their losses for step 2 are 6 and 0, so it brings a
+// cut if it ends without bo's.
+fn with_job_at_step_2(options: Str = "--data runs/one", scenario: fn()) {
+  scenarios.run(main, autostart: false, () => {
+    start_job(options)
+    join_all(["ann", "bo"])
+    expect send("ann", "report 1 5\n") == ""
+    expect send("bo", "report 1 5\n") == "rate 2 1\n"
+    expect receive("ann") == "rate 2 1\n"
+    scenario()
+  })
+}
+
+// ann is waiting, and bo reports.
+fn expect_bo_completes_step_2() {
+  expect send("bo", "report 2 0\n") == "rate 3 1\n"
+  expect receive("ann") == "rate 3 1\n"
+  expect send("operator", "history 2\n") == "step 2 rate 1 loss 3 workers 2 improved\nend\n"
+}
+
+// The workers come back under these names, four seconds apart.
+fn expect_job_completes_step_2(first: Str = "ann", second: Str = "bo") {
+  expect send("ann", "join {first} 2\nreport 2 6\n") == "rate 2 1\n"
+  wait(4s)
+  expect receive("ann") == ""
+  expect send("bo", "join {second} 2\n") == "rate 2 1\n"
+  expect_bo_completes_step_2()
+}
+
+test "a job that's stopped with its server leaves the step open, whichever goes first"
+    with scenarios {
+  how = each(Stop.all)
+  bo_goes_earlier_by: Duration? = each(none, some(0s), some(1s), some(2980ms))
+  with_job_at_step_2(scenario: () => {
+    expect send("ann", "report 2 6\n") == ""
+    if bo_goes_earlier_by is some(time) {
+      close("bo")
+      wait(time)
+      stop(how)
+    } else {
+      _ = tasks.all(() => stop(how), () => close("bo"))
+    }
+
+    expect receive("ann") == if how is :sigterm { "error stopping\n" } else { "" }
+    start_job()
+    expect_job_completes_step_2()
+  })
+}
+
+test "a worker's three seconds don't run out during a shutdown" with scenarios {
+  with_job_at_step_2(scenario: () => {
+    expect send("ann", "report 2 6\n") == ""
+    expect send("cy", "status") == ""  // A shutdown waits for the rest of this line.
+    close("bo")
+    wait(2s)
+    since = checkpoint()
+    send_sigterm()
+    expect checkpoint().at - since.at > 3000
+
+    start_job()
+    expect_job_completes_step_2()
+  })
+}
+
+test "a worker whose connection drops stays live, and can take its place again" with scenarios {
+  time_away = each(10ms, 1s, 2980ms)
+  with_job_at_step_2(scenario: () => {
+    expect send("ann", "report 2 6\n") == ""
+    close("bo")
+    wait(time_away)
+    expect status() == "status step 2 rate 1 best 5 live 2 reported 1 awaiting bo\n"
+    expect send("bo", "join bo 2\n") == "rate 2 1\n"
+    wait(4s)
+    expect_bo_completes_step_2()
+  })
+}
+
+test "a worker that has gone for good holds up the others for three seconds" with scenarios {
+  has_dropped_before = each(false, true)
+  with_job_at_step_2(scenario: () => {
+    expect send("ann", "report 2 6\n") == ""
+    if has_dropped_before {
+      close("bo")
+      wait(1s)
+      expect send("bo", "join bo\n") == "rate 2 1\n"
+    }
+
+    close("bo")
+    expect_after(3s, "ann", "rate 3 0.5\n")
+    expect send("operator", "history 2\n") == "step 2 rate 1 loss 6 workers 1 cut\nend\n"
+    expect send_briefly("ann", "report 3 4\n") == "rate 4 0.5\n"
+  })
+}
+
+test "a worker that drops after its report doesn't hold up that step, and is awaited in the next"
+    with scenarios {
+  with_job_at_step_2(scenario: () => {
+    expect send("bo", "report 2 0\n") == ""
+    close("bo")
+    expect send_briefly("ann", "report 2 6\n") == "rate 3 1\n"
+    expect send("ann", "report 3 2\n") == ""
+
+    expect send("bo", "join bo 2\nreport 2 0\n") == "rate 2 1\nrate 3 1\n"
+    expect send("bo", "report 3 2\n") == "rate 4 1\n"
+    expect send("operator", "history 3\n") == "step 3 rate 1 loss 2 workers 2 improved\nend\n"
+  })
+}
+
 // ## Workers that act at the same time
 
 // A report has two effects: the loss is taken, and later the worker collects its rate.
