@@ -1049,12 +1049,14 @@ test "a worker that drops after its report doesn't hold up that step, and is awa
 
 // ## Workers that act at the same time
 
-// A report has two effects: the loss is taken, and later the worker collects its rate.
+// A report has two effects: the loss is taken, and later the worker collects its rate. So has
+// quitting: the connection ends, and later the worker leaves.
 type Act =
   | join(Text)
   | report(Text, step: Int, loss: Int)
   | collect(step: Int)
   | quit(Text)
+  | leave(Text)
   | status
 
 const model_options = "--patience 2 --cooldown 1 --factor 0.5 --floor 0.25 --threshold 0.5"
@@ -1068,6 +1070,7 @@ data Model {
   ever_joined: Set<Text> = Set(),  // since this start
   is_wait_over: Bool = false,
   live: Set<Text> = Set(),
+  seconds_away: Map<Text, Int> = Map(),  // for each live worker whose connection has ended
   losses: Map<Text, Int> = Map(),
   means: List<F64> = [],
   rates: List<F64> = [1.0],
@@ -1076,10 +1079,30 @@ data Model {
   cooldown_left: Int = 0,
 }
 
+fn Model.is_connected(self, name: Str) -> Bool { @live.has(name) and not @seconds_away.has(name) }
+
 // Returns false if the name is taken.
 fn Model.join(edit self, name: Str) -> Bool {
+  if @is_connected(name) { return false }
   @ever_joined.add(name)
   @live.add(name)
+  @seconds_away.swap_remove(name)
+  true
+}
+
+fn Model.disconnect(edit self, name: Str) { @seconds_away[name] = 0 }
+
+fn Model.leave(edit self, name: Str) {
+  @live.swap_remove(name)
+  @seconds_away.swap_remove(name)
+  @settle()
+}
+
+fn Model.pass_seconds(edit self, seconds: Int) {
+  for name in @seconds_away.keys() {
+    @seconds_away.get_or_insert(name, 0) += seconds
+    if @seconds_away.get(name) is some(total) and total >= 3 { @leave(name) }
+  }
 }
 
 fn Model.settle(edit self) {
@@ -1124,9 +1147,12 @@ fn Model.fits(edit self, call: Call<Act, Text>) -> Bool {
     }
     :collect(step) => step < open and reply == "rate {step + 1} {@rates[step]}\n"
     :quit(name) => {
-      @live.swap_remove(name)
-      @settle()
+      @disconnect(name)
       reply == "error bad_command\n"
+    }
+    :leave(name) => {
+      @leave(name)
+      true
     }
     :status => reply.starts_with("status step {open} rate {@rates[open - 1]} ")
       and reply.contains(" live {@live.size} reported {@losses.size}")
@@ -1154,7 +1180,14 @@ fn train(name: Str, losses: [Loss]) -> List<Call<Act, Text>> {
     calls.append(reported.split([:report(name, step, loss), :collect(step)]))
   }
 
-  calls + [call_with(name, :quit(name), "bye")]
+  calls.push(call_with(name, :quit(name), "bye"))
+  _ = tasks.sleep(2800ms)
+  calls + [
+    concurrency_check.call(Act.leave(name), Timing {}, _ => {
+      _ = tasks.sleep(300ms)
+      ""
+    }),
+  ]
 }
 
 test "what concurrent workers and an operator are told fits some order of their calls" (
@@ -1226,6 +1259,7 @@ test "of the clients that ask for one name at once, one gets it and keeps it" wi
 
 type Name = ann | bo | cy
 type Lag = Int where -1 <= it <= 3
+type Seconds = Int where 1 <= it <= 3
 
 type Move =
   | join(Name)
@@ -1233,13 +1267,17 @@ type Move =
   | report(Name, Loss, steps_behind: Lag)
   | train_all(Loss)  // Every worker that isn't waiting reports the open step.
   | disconnect(Name)
+  | wait(Seconds)
 
+// The model only counts the time that's waited. All the other moves together take under a second.
 type Moves = List<Move> where it.size <= 24
 
 // The model, and the step that each waiting worker has reported.
 data Clients { model: Model, waiting: Map<Text, Int> = Map() }
 
-fn Clients.is_ready(self, name: Str) -> Bool { @model.live.has(name) and not @waiting.has(name) }
+fn Clients.is_ready(self, name: Str) -> Bool {
+  @model.is_connected(name) and not @waiting.has(name)
+}
 
 fn Clients.join(edit self, name: Str, checkpoint_step: Int? = none) {
   step = checkpoint_step else @model.rates.size
@@ -1248,17 +1286,17 @@ fn Clients.join(edit self, name: Str, checkpoint_step: Int? = none) {
   line = if checkpoint_step is none { "join {name}\n" } else { "join {name} {step}\n" }
   is_future = step > @model.rates.size
   if not is_future and @model.join(name) {
-    expect send(name, line) == "rate {step} {@model.rates[step - 1]}\n"
+    expect send_briefly(name, line) == "rate {step} {@model.rates[step - 1]}\n"
   } else {
     word = if is_future { "future_step" } else { "name_taken" }
-    expect send("impostor", line) == "error {word}\n"
+    expect send_briefly("impostor", line) == "error {word}\n"
     close("impostor")
   }
 }
 
 fn Clients.report(edit self, name: Str, step: Int, loss: Loss) {
   if not @is_ready(name) or step < 1 { return }
-  reply = send(name, "report {step} {loss}\n")
+  reply = send_briefly(name, "report {step} {loss}\n")
   if step > @model.rates.size {
     expect reply == "error future_step\n"
     @disconnect(name)
@@ -1272,10 +1310,15 @@ fn Clients.report(edit self, name: Str, step: Int, loss: Loss) {
 }
 
 fn Clients.disconnect(edit self, name: Str) {
-  if not @model.live.swap_remove(name) { return }
+  if not @model.is_connected(name) { return }
   close(name)
   @waiting.swap_remove(name)
-  @model.settle()
+  @model.disconnect(name)
+}
+
+fn Clients.wait(edit self, seconds: Seconds) {
+  wait(1s * seconds)
+  @model.pass_seconds(seconds)
 }
 
 // Returns what the worker should have been sent by now, which may be nothing.
@@ -1303,12 +1346,16 @@ fn Clients.play(edit self, move: Move) {
     :report(worker, loss, steps_behind) => @report(worker.name, open - steps_behind, loss)
     :train_all(loss) => for worker in Name.all { @report(worker.name, open, loss) }
     :disconnect(worker) => @disconnect(worker.name)
+    :wait(seconds) => @wait(seconds)
   }
 }
 
 fn Clients.check(edit self) {
-  for name in @model.live.keys() { expect receive(name) == @collect(name) }
-  expect send("operator", "status\n") == @model.status()
+  for name in @model.live.keys() {
+    if @model.is_connected(name) { expect send_briefly(name, "") == @collect(name) }
+  }
+
+  expect status() == @model.status()
 }
 
 test "after each move, every worker and an operator have been told just what the model says" (
@@ -1329,7 +1376,7 @@ test "after each move, every worker and an operator have been told just what the
 // ## Restarts among those moves
 
 type JobSize = Int where 1 <= it <= 3
-type Interruption = restart(Stop, workers: JobSize) | outlast_timeout
+type Interruption = restart(Stop, workers: JobSize) | outlast_timeout(silent: Name?)
 type FewMoves = List<Move> where it.size <= 5
 type Rounds = List<(Interruption, Name, FewMoves)> where it.size <= 4
 
@@ -1349,19 +1396,30 @@ fn Clients.restart(edit self, how: Stop, starting_workers: JobSize) {
   }
 }
 
-// Lets more than the default timeout pass, while heartbeats keep every worker live.
-fn Clients.outlast_timeout(edit self) {
+// Lets more than the default timeout pass, while heartbeats keep every worker live but `silent`.
+fn Clients.outlast_timeout(edit self, silent: Name?) {
+  @wait(3)
+  @check()
   close("operator")
-  for time in [6m, 5m] {
+  for index, time in [6m, 5m] {
     for name in @model.live {
-      if @is_ready(name) { expect send(name, "status\n") == @model.status() }
+      if @is_ready(name) and (index == 0 or silent?.name != name) {
+        expect send(name, "status\n") == @model.status()
+      }
     }
 
     wait(time, jumps: 2)
   }
 
+  // The wait for --workers began before anyone fell silent, so it runs out first.
+  dropped = if silent is some(worker) and @is_ready(worker.name) { silent } else { none }
   if @model.rates.size > 1 and not @model.ever_joined.is_empty() { @model.is_wait_over = true }
   @model.settle()
+  if dropped is some(worker) {
+    expect receive(worker.name) == "error timed_out\n"
+    close(worker.name)
+    @model.leave(worker.name)
+  }
 }
 
 test "through restarts, every worker and an operator are told just what the model says" (
@@ -1379,7 +1437,7 @@ test "through restarts, every worker and an operator are told just what the mode
     for (interruption, first_back, moves) in rounds {
       match interruption {
         :restart(how, workers) => clients.restart(how, workers)
-        :outlast_timeout => clients.outlast_timeout()
+        :outlast_timeout(silent) => clients.outlast_timeout(silent)
       }
 
       clients.check()
