@@ -46,6 +46,14 @@ With `--window N`, a step is judged by the average of the last N steps' mean los
 
 A larger window smooths more, but takes about N steps longer to notice a plateau. A cut doesn't empty it, so for a while it still holds losses from the old rate. A `--cooldown` of about N lets those pass before the patience counts again.
 
+## Workers that go
+The server can't know whether a worker will come back, so **a worker whose connection ends stays live for 3 more seconds,** in `status` too. The open step waits for it, and a join under its name takes its place. Otherwise it then leaves, and the others go on without it. One that's dropped for `--timeout` leaves at once.
+
+That has limits:
+- The 3 seconds are fixed. A worker that takes longer to come back may find that its step has ended without its loss, and isn't told so.
+- They start when the server sees the connection end. If a worker's machine dies without closing it, the others wait for `--timeout`, and its name stays taken until then.
+- With `--data`, you can stop the server and its workers in any order, so long as that's within 3 seconds. If it may take longer, stop the server first.
+
 ## Keeping the run
     tmp/main --listen 127.0.0.1:7400 --rate 0.1 --factor 0.5 --patience 2 --data runs/one
 
@@ -129,7 +137,7 @@ After the worker above, `history` gives:
 
 A step in a cooldown that doesn't improve is `cooling`, and one before step `--window` is `warming`.
 
-A worker leaves by closing its connection. If it loses the connection, it can join again under the same name and repeat its last report, which is never counted twice. It gets `name_taken` until the server has seen the old connection end, so it should try again.
+A worker leaves 3 seconds after it closes its connection. If it loses the connection, it can join again under the same name and repeat its last report, which is never counted twice. It gets `name_taken` until the server has seen the old connection end, so it should try again.
 
 Any other reply is `error WORD`, and the server then closes the connection:
 

@@ -96,7 +96,9 @@ fn listen(options: Options) {
     port => Console.line("listening on {options.listen.line_with_port(port)}"),
     connection => talk.handle_connection(edit connection, options.timeout),
     talk.send_goodbye,
-    background: () => owner.time_start(options.timeout),
+    background: () => {
+      _ = tasks.all(owner.keep_time, () => owner.time_start(options.timeout))
+    },
   )
   if not has_listened { tasks.quit(1) }
 }

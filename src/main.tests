@@ -26,6 +26,12 @@ fn join_all(names: [Str]) {
   for name in names { expect send(name, "join {name}\n") == "rate 1 1\n" }
 }
 
+// Closes a worker's connection, and waits until it has left.
+fn leave(name: Str) {
+  close(name)
+  wait(3s)
+}
+
 test "status shows the first rate" with scenarios {
   with_server("", () => {
     expect send("operator", "status\n") == "status step 1 rate 1 best none live 0 reported 0\n"
@@ -150,12 +156,12 @@ test "the first worker waits for --workers, and a later one starts at the open s
   })
 }
 
-test "a worker that disconnects doesn't hold up the step" with scenarios {
+test "a worker that disconnects only holds up the step for three seconds" with scenarios {
   with_server("", () => {
     join_all(["ann", "bo"])
     expect send("ann", "report 1 2\n") == ""
     close("bo")
-    expect receive("ann") == "rate 2 1\n"
+    expect_after(3s, "ann", "rate 2 1\n")
   })
 }
 
@@ -164,7 +170,7 @@ test "a worker that goes before it has reported step 1 doesn't hold up the other
     join_all(["ann", "bo", "cy"])
     expect send("ann", "report 1 2\n") == ""
     expect send("bo", "report 1 4\n") == ""
-    if each(true, false) { close("cy") } else { wait(2m) }
+    if each(true, false) { leave("cy") } else { wait(2m) }
 
     expect receive("ann") == "rate 2 1\n"
     expect receive("bo") == "rate 2 1\n"
@@ -177,7 +183,12 @@ test "a worker that drops while it waits can rejoin and send its report again" w
     join_all(["ann", "bo"])
     expect send("ann", "report 1 2\n") == ""
     close("ann")
-    expect send("operator", "status\n").contains("live 1 reported 1")
+    expect send("operator", "status\n").contains("live 2 reported 1")
+    if each(false, true) {
+      wait(3s)
+      expect send("operator", "status\n").contains("live 1 reported 1")
+    }
+
     expect send("ann", "join ann\n") == "rate 1 1\n"
     expect send("bo", "report 1 4\n") == "rate 2 1\n"
     expect send("ann", "report 1 2\n") == "rate 2 1\n"
@@ -190,7 +201,7 @@ test "a worker that comes back several steps late gets the rate that followed ea
   with_server("--patience 1 --factor 0.5", () => {
     join_all(["ann", "bo"])
     expect send("ann", "report 1 2\n") == ""
-    close("ann")
+    leave("ann")
     expect send("bo", "report 1 2\nreport 2 2\nreport 3 2\nreport 4 2\n")
       == "rate 2 1\nrate 3 0.5\nrate 4 0.25\nrate 5 0.125\n"
 
@@ -234,7 +245,7 @@ test "the history has a line for each step that has ended" with scenarios {
     join_all(["ann", "bo"])
     _ = send("bo", "report 1 4\n")
     _ = send("ann", "report 1 1\n")
-    close("bo")
+    leave("bo")
     _ = send("ann", "report 2 nan\nreport 3 3\nreport 4 3\n")
     lines = [
       "step 1 rate 1 loss 2.5 workers 2 improved\n",
@@ -277,6 +288,11 @@ test "an error closes that connection, and leaves the other workers alone" with 
     join_all(["ann"])
     reply = write_bytes("other", lines, 1s)
     expect reply.bytes() == replies and reply.is_closed()
+    if replies.starts_with("rate") {
+      expect status().contains(" live 2 ")
+      wait(3s)
+    }
+
     expect send("ann", "report 1 2\n") == "rate 2 1\n"
   })
 }
@@ -485,7 +501,7 @@ test "each step in a window has the same weight, however many workers it had" wi
   with_ann("--window 2 --workers 2", () => {
     expect report_from(1, "1") == []
     expect send("bo", "join bo\nreport 1 3\n") == "rate 1 1\nrate 2 1\n"
-    close("bo")
+    leave("bo")
     expect report_from(2, "8") == ["rate 2 1", "rate 3 1"]
     expect best() == "5"
     expect send("operator", "history 2\n") == "step 2 rate 1 loss 8 workers 1 improved\nend\n"
@@ -559,7 +575,7 @@ test "a restart keeps the history, the rate, the best loss, the patience and the
 
       """
 
-    close("ann")
+    leave("ann")
     expect send("bo", "join bo 4\nreport 4 0.1\n") == "rate 4 1\nrate 5 0.5\n"
     expect send("operator", "status\n")
       == "status step 8 rate 0.25 best 4 live 1 reported 0 awaiting bo\n"
@@ -768,7 +784,7 @@ test "a step that can't be saved is shown to nobody, and the server exits with 1
 
     since = checkpoint()
     set_disk_fault(fault)
-    if is_ended_by_leaving { close("bo") } else { expect send("bo", "report 1 4\nstatus\n") == "" }
+    if is_ended_by_leaving { leave("bo") } else { expect send("bo", "report 1 4\nstatus\n") == "" }
     expect receive("ann") == ""
     expect since.exit_codes() == [1] and since.was_logged("can't save step 1")
 
@@ -918,7 +934,7 @@ test "a folder that can't be made or written is refused with 1" with scenarios {
 
 // ## A job that stops, restarts or loses a connection
 
-// Like `send`, but it only waits 5 ms, for tests in which the time matters.
+// Like `send`, but it only waits 5 ms for a reply to begin. One that does still takes 100 ms.
 fn send_briefly(connection: Str, text: Str) -> Text {
   write_bytes_until(connection, text, 5ms, _ => false).bytes().utf8_lossy()
 }
@@ -1004,7 +1020,7 @@ test "a worker's three seconds don't run out during a shutdown" with scenarios {
 }
 
 test "a worker whose connection drops stays live, and can take its place again" with scenarios {
-  time_away = each(10ms, 1s, 2980ms)
+  time_away = each(10ms, 1s, 2880ms)
   with_job_at_step_2(scenario: () => {
     expect send("ann", "report 2 6\n") == ""
     close("bo")
@@ -1030,6 +1046,27 @@ test "a worker that has gone for good holds up the others for three seconds" wit
     expect_after(3s, "ann", "rate 3 0.5\n")
     expect send("operator", "history 2\n") == "step 2 rate 1 loss 6 workers 1 cut\nend\n"
     expect send_briefly("ann", "report 3 4\n") == "rate 4 0.5\n"
+  })
+}
+
+test "a worker that's dropped for --timeout leaves at once" with scenarios {
+  // It never reads those histories.
+  last_words = each("status\n", "report 2", "history\n".repeat(4000))
+  with_job_at_step_2("--timeout 10s", () => {
+    expect send("ann", "report 2 6\n") == ""
+    _ = write_bytes_until("bo", last_words, 0s, _ => true)
+    expect_after(10s, "ann", "rate 3 0.5\n")
+  })
+}
+
+test "a worker whose connection ends in the middle of a reply still has three seconds"
+    with scenarios {
+  with_job_at_step_2("--timeout 10s", () => {
+    expect send("ann", "report 2 6\n") == ""
+    _ = write_bytes_until("bo", "history\n".repeat(4000), 0s, _ => true)
+    wait(9s)
+    close("bo")
+    expect_after(3s, "ann", "rate 3 0.5\n")
   })
 }
 
@@ -1070,7 +1107,7 @@ data Model {
   ever_joined: Set<Text> = Set(),  // since this start
   is_wait_over: Bool = false,
   live: Set<Text> = Set(),
-  seconds_away: Map<Text, Int> = Map(),  // for each live worker whose connection has ended
+  away_since: Map<Text, Int> = Map(),  // when each live worker's connection ended, if it has, in ms
   losses: Map<Text, Int> = Map(),
   means: List<F64> = [],
   rates: List<F64> = [1.0],
@@ -1079,30 +1116,23 @@ data Model {
   cooldown_left: Int = 0,
 }
 
-fn Model.is_connected(self, name: Str) -> Bool { @live.has(name) and not @seconds_away.has(name) }
+fn Model.is_connected(self, name: Str) -> Bool { @live.has(name) and not @away_since.has(name) }
 
 // Returns false if the name is taken.
 fn Model.join(edit self, name: Str) -> Bool {
   if @is_connected(name) { return false }
   @ever_joined.add(name)
   @live.add(name)
-  @seconds_away.swap_remove(name)
+  @away_since.swap_remove(name)
   true
 }
 
-fn Model.disconnect(edit self, name: Str) { @seconds_away[name] = 0 }
+fn Model.disconnect(edit self, name: Str, now: Int) { @away_since[name] = now }
 
 fn Model.leave(edit self, name: Str) {
   @live.swap_remove(name)
-  @seconds_away.swap_remove(name)
+  @away_since.swap_remove(name)
   @settle()
-}
-
-fn Model.pass_seconds(edit self, seconds: Int) {
-  for name in @seconds_away.keys() {
-    @seconds_away.get_or_insert(name, 0) += seconds
-    if @seconds_away.get(name) is some(total) and total >= 3 { @leave(name) }
-  }
 }
 
 fn Model.settle(edit self) {
@@ -1147,7 +1177,7 @@ fn Model.fits(edit self, call: Call<Act, Text>) -> Bool {
     }
     :collect(step) => step < open and reply == "rate {step + 1} {@rates[step]}\n"
     :quit(name) => {
-      @disconnect(name)
+      @disconnect(name, call.end_ms)
       reply == "error bad_command\n"
     }
     :leave(name) => {
@@ -1227,6 +1257,7 @@ test "a report that races with a lost connection and its own repeat is counted o
       ),
     )
 
+    wait(3s)
     expect ann + receive("ann") == "rate 2 1\n"
     expect bo + receive("bo") == "rate 2 1\n"
     expect send("operator", "history\n") == "step 1 rate 1 loss 3 workers 2 improved\nend\n"
@@ -1269,7 +1300,6 @@ type Move =
   | disconnect(Name)
   | wait(Seconds)
 
-// The model only counts the time that's waited. All the other moves together take under a second.
 type Moves = List<Move> where it.size <= 24
 
 // The model, and the step that each waiting worker has reported.
@@ -1313,12 +1343,18 @@ fn Clients.disconnect(edit self, name: Str) {
   if not @model.is_connected(name) { return }
   close(name)
   @waiting.swap_remove(name)
-  @model.disconnect(name)
+  @model.disconnect(name, scenarios.now())
 }
 
-fn Clients.wait(edit self, seconds: Seconds) {
-  wait(1s * seconds)
-  @model.pass_seconds(seconds)
+// A worker leaves three seconds after its connection ends. A check and a move take under a second,
+// so if that time is any closer, this waits for it.
+fn Clients.pass_deadlines(edit self) {
+  for away in @model.away_since.entry_list().sorted_by(away => away.value) {
+    time_left = 3s - 1ms * (scenarios.now() - away.value)
+    if time_left > 1s { return }
+    wait(max(time_left, 0s) + 10ms)
+    @model.leave(away.key)
+  }
 }
 
 // Returns what the worker should have been sent by now, which may be nothing.
@@ -1346,11 +1382,12 @@ fn Clients.play(edit self, move: Move) {
     :report(worker, loss, steps_behind) => @report(worker.name, open - steps_behind, loss)
     :train_all(loss) => for worker in Name.all { @report(worker.name, open, loss) }
     :disconnect(worker) => @disconnect(worker.name)
-    :wait(seconds) => @wait(seconds)
+    :wait(seconds) => wait(1s * seconds)
   }
 }
 
 fn Clients.check(edit self) {
+  @pass_deadlines()
   for name in @model.live.keys() {
     if @model.is_connected(name) { expect send_briefly(name, "") == @collect(name) }
   }
@@ -1398,7 +1435,7 @@ fn Clients.restart(edit self, how: Stop, starting_workers: JobSize) {
 
 // Lets more than the default timeout pass, while heartbeats keep every worker live but `silent`.
 fn Clients.outlast_timeout(edit self, silent: Name?) {
-  @wait(3)
+  wait(3s)
   @check()
   close("operator")
   for index, time in [6m, 5m] {

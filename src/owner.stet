@@ -10,7 +10,8 @@ import ./journal { Journal }
 import ./memory
 import ./schedule { Rate, Step, StepNumber }
 import ./training {
-  Refusal, Run, Worker, counts_starter, keeps_rates, keeps_record, settles, stays_full, with_loss,
+  Refusal, Run, Worker, counts_starter, drops_overdue, keeps_others, keeps_rates, keeps_record,
+  keeps_workers, settles, stays_full, with_loss,
 }
 
 // A status names only this many of the workers that the open step is waiting for.
@@ -24,7 +25,9 @@ pub shared port Owner = mailbox.Mailbox<Request, Reply>
 pub type Request =
   | join(Worker, step: StepNumber?)  // With no step, it starts at the open one.
   | report(Worker, step: StepNumber, loss: F64)
-  | leave(Worker)
+  | disconnect(Worker, now: MonotonicTime)
+  | time_out(Worker)
+  | pass_time(now: MonotonicTime)
   | give_up_waiting
   | rate(StepNumber)
   | status
@@ -47,12 +50,25 @@ pub data Status {
 }
 
 // The owner publishes its progress here, so that a connection can wait for a step to end while it
-// also watches its socket.
-pub shared port Progress = StepCounter { ended_steps, publish, has_joins, publish_join }
+// also watches its socket, and `keep_time` for the next deadline.
+pub shared port Progress = StepCounter {
+  ended_steps,
+  publish,
+  has_joins,
+  publish_join,
+  next_deadline,
+  publish_deadline,
+}
+
 pub const step_ended = tasks.Notify.new()
 const worker_joined = tasks.Notify.new()
+const deadline_moved = tasks.Notify.new()
 
-pub data StepCounter { count: Size, has_had_join: Bool = false }
+pub data StepCounter {
+  count: Size,
+  has_had_join: Bool = false,
+  deadline: MonotonicTime = MonotonicTime.distant_future(),
+}
 
 fn StepCounter.ended_steps(self) -> Size { @count }
 
@@ -67,6 +83,29 @@ fn StepCounter.has_joins(self) -> Bool { @has_had_join }
 fn StepCounter.publish_join(edit self) {
   @has_had_join = true
   worker_joined.wake_all()
+}
+
+fn StepCounter.next_deadline(self) -> MonotonicTime { @deadline }
+
+fn StepCounter.publish_deadline(edit self, deadline: MonotonicTime) {
+  if deadline == @deadline { return }
+  @deadline = deadline
+  deadline_moved.wake_all()
+}
+
+// Tells the owner the time whenever one of the run's deadlines has passed. A shutdown keeps out the
+// workers that the run is waiting for, so once one has begun, their time doesn't run out.
+pub fn keep_time() {
+  while tasks.may_wait() {
+    (now, deadline) = (Clock.monotonic(), Progress.next_deadline())
+    if now < deadline {
+      _ = deadline_moved.wait_until(deadline - now, () => Progress.next_deadline() != deadline)
+      continue
+    }
+
+    if listener.is_draining() { return }
+    _ = mailbox.call(Owner, :pass_time(now)) catch _ { return }  // The server is stopping.
+  }
 }
 
 // Tells the owner when `timeout` has passed since the first join. A shutdown keeps out the workers
@@ -98,6 +137,7 @@ fn handle(edit run: Run, edit journal: Journal?, request: Request) -> Reply {
   reply = answer(edit run, request) catch refusal { Reply.refused(refusal) }
   if edit journal is some(opened) { save_or_quit(edit opened, run) }
   Progress.publish(run.schedule.history.size)
+  Progress.publish_deadline(run.next_deadline())
   if request is :join(_, _) and reply is not :refused(_) { Progress.publish_join() }
   reply
 }
@@ -155,14 +195,20 @@ fn answer(edit run: Run, request: Request) -> Reply fails Refusal {
   // A request is never refused without a cause.
   claim if fails {
     match request {
-      :join(worker, step) => run.live.has(worker.name)
+      :join(worker, step) => run.connected.has(worker.name)
         or (step is some(asked) and asked > run.schedule.open_step())
-        or run.awaited.count() + run.losses.count() >= training.max_workers
-      :report(worker, step, _) => not run.is_live(worker)
+        or (not run.away.has(worker.name)
+          and run.awaited.count() + run.losses.count() >= training.max_workers)
+      :report(worker, step, _) => not run.is_connected(worker)
         or step > run.schedule.open_step()
         or (step == run.schedule.open_step() and run.is_full)
       :rate(step) => step > run.schedule.open_step()
-      :leave(_) | :give_up_waiting | :status | :history(_, _) => false
+      :disconnect(_, _)
+        | :time_out(_)
+        | :pass_time(_)
+        | :give_up_waiting
+        | :status
+        | :history(_, _) => false
     }
   }
 
@@ -177,8 +223,16 @@ fn answer(edit run: Run, request: Request) -> Reply fails Refusal {
       run.report(worker, step, loss)
       :done
     }
-    :leave(worker) => {
-      run.leave(worker)
+    :disconnect(worker, now) => {
+      run.disconnect(worker, now)
+      :done
+    }
+    :time_out(worker) => {
+      run.time_out(worker)
+      :done
+    }
+    :pass_time(now) => {
+      run.pass_time(now)
       :done
     }
     :give_up_waiting => {
@@ -194,31 +248,34 @@ fn answer(edit run: Run, request: Request) -> Reply fails Refusal {
 // Says that the request did what it asks for, and nothing else.
 spec fn does_as_asked(before: Run, request: Request, after: Run) -> Bool {
   match request {
-    :join(worker, _) => after.is_live(worker)
-      and not before.live.has(worker.name)
+    :join(worker, _) => after.is_connected(worker)
+      and not before.connected.has(worker.name)
       and counts_starter(before, after, worker.name)
-      and keeps_others(before, after, worker)
+      and keeps_others(before, after, worker.name)
       and identical(after.schedule, before.schedule)
       and identical(after.losses, before.losses)
-    :report(worker, step, loss) if step == before.schedule.open_step() => before.is_live(worker)
-      and identical(after.live, before.live)
-      and identical(after.starters, before.starters)
+    :report(worker, step, loss) if step == before.schedule.open_step() => before.is_connected(
+      worker
+    )
+      and keeps_workers(before, after)
       and settles(before.schedule, with_loss(before.losses, worker.name, loss), after)
-    :leave(worker) if before.is_live(worker) => not after.live.has(worker.name)
-      and keeps_others(before, after, worker)
+    :disconnect(worker, now) if before.is_connected(worker) => after.away.get(worker.name)
+        == now + 3s
+      and keeps_others(before, after, worker.name)
+      and identical(after.starters, before.starters)
+      and identical(after.schedule, before.schedule)
+      and identical(after.losses, before.losses)
+    :time_out(worker) if before.is_connected(worker) => not after.is_live(worker.name)
+      and keeps_others(before, after, worker.name)
+      and identical(after.starters, before.starters)
+      and settles(before.schedule, before.losses, after)
+    :pass_time(now) => drops_overdue(before, after, now)
       and identical(after.starters, before.starters)
       and settles(before.schedule, before.losses, after)
     :give_up_waiting => after.has_given_up == not before.schedule.history.is_empty()
-      and identical(after.live, before.live)
-      and identical(after.starters, before.starters)
+      and keeps_workers(before, after)
       and settles(before.schedule, before.losses, after)
     else => identical(after, before)
-  }
-}
-
-spec fn keeps_others(before: Run, after: Run, worker: Worker) -> Bool {
-  every name: Text {
-    name == worker.name or after.live.get(name) == before.live.get(name)
   }
 }
 
@@ -230,7 +287,7 @@ fn status_of(run: Run) -> Status {
     step: run.schedule.open_step(),
     rate: run.schedule.rate,
     best: run.schedule.best,
-    live_count: run.live.size,
+    live_count: run.connected.size + run.away.size,
     report_count: run.losses.count(),
     awaited: run.awaited.first(max_names_shown),
   }

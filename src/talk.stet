@@ -18,36 +18,54 @@ pub const options: listener.Options = listener.Options {
   memory_per_connection: 64 << 10,  // for a page of the history
 }
 
-// However the connection ends, even in a panic, its Member is dropped, and the worker leaves.
-unique type Member { worker: Worker } cleanup leave(worker)
+// However the connection ends, even in a panic, its Member is dropped, and the owner is told.
+unique type Member { worker: Worker } cleanup disconnect(worker)
 
-fn leave(worker: Worker) {
+fn disconnect(worker: Worker) { tell_of_exit(:disconnect(worker, Clock.monotonic())) }
+
+fn tell_of_exit(take request: Request) {
   // A shutdown drops every worker, and that mustn't end the step with only some of its losses.
   if listener.is_draining() { return }
 
   // If this fails, the server is stopping, and nobody is left to hold up.
-  _ = ask(:leave(worker)) catch _ { return }
+  _ = ask(request) catch _ { return }
 }
 
-// The client is told why, and its connection is closed. A worker that has gone wrong then doesn't
-// hold up the others, and a client of some other protocol gets no further.
+// The client is told why, and its connection is closed. A worker that has gone wrong then leaves,
+// and a client of some other protocol gets no further.
 type Rejection { word: Text }
 
+// The client has stopped reading for as long as its connection allows.
+type WriteTimeout {}
+
 pub fn handle_connection(edit connection: Connection, worker_timeout: Duration) {
-  serve_commands(edit connection, worker_timeout) catch Rejection(rejection) {
-    connection.send(protocol.format_error(rejection.word))
+  var member: Member? = none
+  serve_commands(edit connection, edit member, worker_timeout) catch e {
+    // A worker that has timed out isn't given time to come back.
+    if e is WriteTimeout(_) | EndReason(:idle) and member is some(joined) {
+      tell_of_exit(:time_out(joined.worker))
+    }
+
+    member = none  // The name is free before the client hears of an error.
+    match e {
+      Rejection(rejection) => connection.send(protocol.format_error(rejection.word))
+      WriteTimeout(_) => fail EndReason.aborted
+      EndReason(reason) => fail reason
+    }
   }
 }
 
-fn serve_commands(edit connection: Connection, worker_timeout: Duration) {
+fn serve_commands(edit connection: Connection, edit member: Member?, worker_timeout: Duration) {
   // The owner gets the step and the loss that were read, and is asked for the next step's rate.
   claim before relay(_, request) {
     last protocol.parse(_) returned some(command) and is_made_for(request, command)
   }
 
-  var member: Member? = none
   loop {
     connection.mark_idle()  // A shutdown doesn't wait for a connection that is between requests.
+
+    // The read would send the replies that were held back, but it couldn't tell why that failed.
+    if not connection.buffered().has('\n') { flush(edit connection) }
     line = connection.read_line(protocol.max_line_size)
     match protocol.parse(line) else fail Rejection { word: "bad_command" } {
       :join(name, step) => {
@@ -92,7 +110,24 @@ fn new_session() -> u64 { Random.bytes(8).le64(0) else panic("there are 8 bytes"
 fn relay(edit connection: Connection, take request: Request) {
   reply = ask(request)
   if reply is :refused(refusal) { fail Rejection { word: refusal.name } }
-  connection.send(protocol.format(reply))
+  send(edit connection, protocol.format(reply))
+}
+
+fn send(edit connection: Connection, text: Str) {
+  began = Clock.monotonic()
+  connection.send(text) catch :aborted { fail_write(connection, began) }
+}
+
+fn flush(edit connection: Connection) {
+  began = Clock.monotonic()
+  connection.flush() catch :aborted { fail_write(connection, began) }
+}
+
+// The listener gives the same reason for a write that timed out as for one that was reset.
+fn fail_write(connection: Connection, began: MonotonicTime) {
+  is_late = Clock.monotonic() - began >= (connection.write_timeout else options.write_timeout)
+  if is_late and Net.peek(connection.socket) is not :broken { fail WriteTimeout {} }
+  fail EndReason.aborted
 }
 
 // The owner outlasts every connection, so a call only fails if this one is canceled by a shutdown.
@@ -104,7 +139,7 @@ fn ask(take request: Request) -> Reply {
 fn wait_for_end(edit connection: Connection, step: StepNumber) {
   claim if succeeds { last listener.is_draining() returned false }
 
-  connection.flush()
+  flush(edit connection)
   connection.mark_idle()  // Every reply so far is complete, so a shutdown can still say goodbye.
   while Progress.ended_steps() < step and not listener.is_draining() {
     waited = connection.wait_for(
@@ -124,7 +159,7 @@ fn send_history(edit connection: Connection, first: StepNumber) {
   last = Progress.ended_steps()
   for start in first..=last by owner.page_size { relay(edit connection, :history(start, last)) }
 
-  connection.send(protocol.end_of_history)
+  send(edit connection, protocol.end_of_history)
 }
 
 // The listener calls this whenever a connection ends, unless handle_connection returned normally.

@@ -8,6 +8,9 @@ import ./schedule { Schedule, StepNumber }
 // The most workers in one step, including those that reported it and then left.
 pub const max_workers = 10_000
 
+// How long a worker stays live after its connection ends, in case it comes back.
+const grace_period = 3s
+
 pub type WorkerCount = Int where 1 <= it <= max_workers
 
 // `session` tells apart the connections that have asked for the same name.
@@ -26,26 +29,30 @@ pub type Run {
   // After a restart, some of those workers may be gone for good, so that wait can be given up.
   pub readonly has_given_up: Bool = false,
 
-  pub readonly live: Map<Text, u64> = Map(),   // each live worker's session, by name
+  // A live worker is either connected, with a session, or away, with the time when it will leave.
+  pub readonly connected: Map<Text, u64> = Map(),
+  pub readonly away: Map<Text, MonotonicTime> = Map(),
+
   pub readonly awaited: Names = Names.new(),   // the live workers that haven't reported
   pub readonly losses: Losses = Losses.new(),  // for the open step
 
   pub readonly is_full: Bool = false,  // There's no memory for another step.
 }
+  claim every name: Text { not (@connected.has(name) and @away.has(name)) }
   claim every name: Text {
-    @awaited.has(name) == (@live.has(name) and not @losses.has(name))
+    @awaited.has(name) == (@is_live(name) and not @losses.has(name))
   }
 
   // The run has started, or else every worker that it knows of has been counted toward that.
   claim @has_started() or every name: Text {
-    if @live.has(name) or @losses.has(name) { @starters.has(name) }
+    if @is_live(name) or @losses.has(name) { @starters.has(name) }
   }
 
   // Step 1 waits for the whole job, however long that takes.
   claim if @has_given_up { not @schedule.history.is_empty() }
 
   // A step never stays open once it has all that it needs.
-  claim not is_complete(@has_started(), @live, @losses)
+  claim not is_complete(self, @losses)
 
   // A run only stops for lack of memory between steps, and then for good. So no step ends without
   // the loss of a worker that was refused.
@@ -83,14 +90,43 @@ pub spec fn counts_starter(before: Run, after: Run, name: Str) -> Bool {
   }
 }
 
-spec fn is_complete(has_started: Bool, live: Map<Text, u64>, losses: Losses) -> Bool {
-  has_started and losses.count() >= 1 and every name, _ in live { losses.has(name) }
+// Says that no worker but the one with this name has come, gone or had its time changed.
+pub spec fn keeps_others(before: Run, after: Run, name: Str) -> Bool {
+  every other: Text {
+    other == name
+      or (after.connected.get(other) == before.connected.get(other)
+        and after.away.get(other) == before.away.get(other))
+  }
+}
+
+pub spec fn keeps_workers(before: Run, after: Run) -> Bool {
+  identical(after.connected, before.connected)
+    and identical(after.away, before.away)
+    and identical(after.starters, before.starters)
+}
+
+// Says that the workers whose time was up by `now` have left, and no others.
+pub spec fn drops_overdue(before: Run, after: Run, now: MonotonicTime) -> Bool {
+  identical(after.connected, before.connected) and every name: Text {
+    after.away.get(name)
+      == if before.away.get(name) is some(deadline) and now < deadline {
+        some(deadline)
+      } else {
+        none
+      }
+  }
+}
+
+spec fn is_complete(run: Run, losses: Losses) -> Bool {
+  run.has_started() and losses.count() >= 1 and every name: Text {
+    if run.is_live(name) { losses.has(name) }
+  }
 }
 
 // Says that `after` has ended the step with the mean of `losses` if those complete it, and that
 // otherwise it has kept them.
 pub spec fn settles(before: Schedule, losses: Losses, after: Run) -> Bool {
-  if is_complete(after.has_started(), after.live, losses) {
+  if is_complete(after, losses) {
     after.schedule.history.size == before.history.size + 1
       and after.schedule.history.last() is some(step)
       and identical(step.loss, losses.mean())
@@ -111,40 +147,48 @@ pub fn Run.new(take schedule: Schedule, starting_workers: WorkerCount) -> Run {
   claim identical(result.schedule, schedule)
   claim result.starting_workers == starting_workers and not result.is_full
   claim not result.has_given_up
-  claim result.starters.is_empty() and result.live.is_empty() and result.losses.count() == 0
+  claim result.starters.is_empty() and result.losses.count() == 0
+  claim result.connected.is_empty() and result.away.is_empty()
 
   Run { schedule, starting_workers }
 }
 
 pub fn Run.has_started(self) -> Bool { @has_given_up or @starters.size >= @starting_workers }
 
-pub fn Run.is_live(self, worker: Worker) -> Bool { @live.get(worker.name) == worker.session }
+pub fn Run.is_live(self, name: Str) -> Bool { @connected.has(name) or @away.has(name) }
 
-// The open step then waits for this worker too, unless that name has already reported it.
+pub fn Run.is_connected(self, worker: Worker) -> Bool {
+  @connected.get(worker.name) == worker.session
+}
+
+// The open step then waits for this worker too, unless that name has already reported it. If a
+// worker of that name is away, this one takes its place.
 pub fn Run.join(edit self, worker: Worker) fails Refusal {
-  claim if succeeds { not (old @live).has(worker.name) and @is_live(worker) }
+  claim if succeeds {
+    not (old @connected).has(worker.name) and @is_connected(worker)
+  }
+
   claim if succeeds { counts_starter(old self, self, worker.name) }
   claim if fails { identical(self, old self) }
   claim if fails {
-    @live.has(worker.name) or @awaited.count() + @losses.count() >= max_workers
+    @connected.has(worker.name)
+      or (not @away.has(worker.name) and @awaited.count() + @losses.count() >= max_workers)
   }
 
-  claim every name: Text {
-    name == worker.name or @live.get(name) == (old @live).get(name)
-  }
-
+  claim keeps_others(old self, self, worker.name)
   claim identical(@schedule, old @schedule) and identical(@losses, old @losses)
   claim @is_full == old @is_full and @has_given_up == old @has_given_up
 
-  if @live.has(worker.name) { fail Refusal.name_taken }
+  if @connected.has(worker.name) { fail Refusal.name_taken }
 
   has_started = @has_started()
-  if not @losses.has(worker.name) {
+  if not @away.has(worker.name) and not @losses.has(worker.name) {
     if @awaited.count() + @losses.count() >= max_workers { fail Refusal.too_many_workers }
     @awaited.add(worker.name)
   }
 
-  @live[worker.name] = worker.session
+  @away.swap_remove(worker.name)
+  @connected[worker.name] = worker.session
   if not has_started { @starters.add(worker.name) }
 }
 
@@ -153,7 +197,7 @@ pub fn Run.join(edit self, worker: Worker) fails Refusal {
 pub fn Run.report(edit self, worker: Worker, step: StepNumber, loss: F64) fails Refusal {
   spec open_step = (old @schedule).open_step()
   claim succeeds
-    == ((old self).is_live(worker)
+    == ((old self).is_connected(worker)
       and (step < open_step or (step == open_step and not old @is_full)))
   claim if fails Refusal.out_of_memory { @is_full }
   claim if succeeds and step == open_step {
@@ -162,10 +206,10 @@ pub fn Run.report(edit self, worker: Worker, step: StepNumber, loss: F64) fails 
     identical(self, old self)
   }
 
-  claim identical(@live, old @live) and identical(@starters, old @starters)
+  claim keeps_workers(old self, self)
   claim @is_full == old @is_full and @has_given_up == old @has_given_up
 
-  if not @is_live(worker) { fail Refusal.not_joined }
+  if not @is_connected(worker) { fail Refusal.not_joined }
   if step > @schedule.open_step() { fail Refusal.future_step }
   if step < @schedule.open_step() { return }
   if @is_full { fail Refusal.out_of_memory }
@@ -173,29 +217,69 @@ pub fn Run.report(edit self, worker: Worker, step: StepNumber, loss: F64) fails 
   has_started = @has_started()
   @losses.add(worker.name, loss)
   @awaited.remove(worker.name)
-  end_step_if_complete(edit @schedule, edit @losses, edit @awaited, @live, has_started)
+  end_step_if_complete(edit @schedule, edit @losses, edit @awaited, @connected, @away, has_started)
 }
 
-// A loss that the worker has already reported still counts.
-pub fn Run.leave(edit self, worker: Worker) {
-  claim not @is_live(worker) and identical(@starters, old @starters)
-  claim @is_full == old @is_full and @has_given_up == old @has_given_up
-  claim if (old self).is_live(worker) {
-    not @live.has(worker.name) and settles(old @schedule, old @losses, self)
+// The worker stays live for the grace period, so the end of a connection never ends a step.
+pub fn Run.disconnect(edit self, worker: Worker, now: MonotonicTime) {
+  claim if (old self).is_connected(worker) {
+    @away.get(worker.name) == now + 3s
   } else {
     identical(self, old self)
   }
 
-  claim every name: Text {
-    name == worker.name or @live.get(name) == (old @live).get(name)
+  claim keeps_others(old self, self, worker.name) and identical(@starters, old @starters)
+  claim identical(@schedule, old @schedule) and identical(@losses, old @losses)
+  claim @is_full == old @is_full and @has_given_up == old @has_given_up
+
+  if not @is_connected(worker) { return }
+
+  @connected.swap_remove(worker.name)
+  @away[worker.name] = now + grace_period
+}
+
+// The worker leaves at once. A loss that it has already reported still counts.
+pub fn Run.time_out(edit self, worker: Worker) {
+  claim if (old self).is_connected(worker) {
+    not @is_live(worker.name) and settles(old @schedule, old @losses, self)
+  } else {
+    identical(self, old self)
   }
 
-  if not @is_live(worker) { return }
+  claim keeps_others(old self, self, worker.name) and identical(@starters, old @starters)
+  claim @is_full == old @is_full and @has_given_up == old @has_given_up
+
+  if not @is_connected(worker) { return }
 
   has_started = @has_started()
-  @live.swap_remove(worker.name)
+  @connected.swap_remove(worker.name)
   @awaited.remove(worker.name)
-  end_step_if_complete(edit @schedule, edit @losses, edit @awaited, @live, has_started)
+  end_step_if_complete(edit @schedule, edit @losses, edit @awaited, @connected, @away, has_started)
+}
+
+// When `pass_time` next has something to do, which may be in the distant future.
+pub fn Run.next_deadline(self) -> MonotonicTime {
+  claim every _, deadline in @away { result <= deadline }
+
+  var earliest = MonotonicTime.distant_future()
+  for _, deadline in @away { earliest = min(earliest, deadline) }
+
+  earliest
+}
+
+// The workers whose grace period is over leave. Losses that they reported still count.
+pub fn Run.pass_time(edit self, now: MonotonicTime) {
+  claim drops_overdue(old self, self, now) and identical(@starters, old @starters)
+  claim settles(old @schedule, old @losses, self)
+  claim @is_full == old @is_full and @has_given_up == old @has_given_up
+
+  has_started = @has_started()
+  for name, deadline in @away {
+    if deadline <= now { @awaited.remove(name) }
+  }
+
+  @away.retain((_, deadline) => now < deadline)
+  end_step_if_complete(edit @schedule, edit @losses, edit @awaited, @connected, @away, has_started)
 }
 
 // Stops waiting for `starting_workers`, unless the run is at step 1. Live workers are still
@@ -203,20 +287,20 @@ pub fn Run.leave(edit self, worker: Worker) {
 pub fn Run.give_up_waiting(edit self) {
   claim @has_given_up == not (old @schedule).history.is_empty()
   claim settles(old @schedule, old @losses, self)
-  claim identical(@live, old @live) and identical(@starters, old @starters)
+  claim keeps_workers(old self, self)
   claim @is_full == old @is_full
 
   if @schedule.history.is_empty() { return }
 
   @has_given_up = true
-  end_step_if_complete(edit @schedule, edit @losses, edit @awaited, @live, true)
+  end_step_if_complete(edit @schedule, edit @losses, edit @awaited, @connected, @away, true)
 }
 
 // This does nothing in a step that already has a loss, so that the rest of its reports are taken.
 pub fn Run.mark_full(edit self) {
   claim @is_full == ((old @losses).count() == 0) and @has_given_up == old @has_given_up
   claim identical(@schedule, old @schedule) and identical(@losses, old @losses)
-  claim identical(@live, old @live) and identical(@starters, old @starters)
+  claim keeps_workers(old self, self)
 
   if @losses.count() == 0 { @is_full = true }
 }
@@ -226,12 +310,13 @@ fn end_step_if_complete(
   edit schedule: Schedule,
   edit losses: Losses,
   edit awaited: Names,
-  live: Map<Text, u64>,
+  connected: Map<Text, u64>,
+  away: Map<Text, MonotonicTime>,
   has_started: Bool,
 ) {
   if not has_started or not awaited.is_empty() or losses.count() == 0 { return }
 
   schedule.end_step(losses.mean(), losses.count())
   losses = Losses.new()
-  awaited = Names.of(live.keys())
+  awaited = Names.of(connected.keys() + away.keys())
 }

@@ -20,6 +20,14 @@ fn run_with(workers: [Worker], starting_workers: WorkerCount = 1) -> Run {
   run
 }
 
+const dawn = MonotonicTime.distant_past()
+
+// The worker's connection ends, and it doesn't come back in time.
+fn Run.leave(edit self, worker: Worker) {
+  @disconnect(worker, dawn)
+  @pass_time(dawn + 3s)
+}
+
 fn Run.means(self) -> List<F64> { @schedule.history.map(step => step.loss) }
 
 test "a step ends with the mean, once every live worker has reported" {
@@ -70,7 +78,7 @@ test "a second session can't take a name, report under it or release it" {
   expect run.join(other) fails :name_taken
   expect run.report(other, 1, 1.0) fails :not_joined
   run.leave(other)
-  expect run.is_live(ann)
+  expect run.is_connected(ann)
 }
 
 test "a report can't run ahead of the open step" {
@@ -85,6 +93,26 @@ test "workers that reported and left count toward the limit, and may come back" 
   for index in 2..max_workers { run.join(Worker { name: "worker-{index}", session: 0 }) }
   expect run.join(cy) fails :too_many_workers
   expect run.join(bo) succeeds
+}
+
+test "a worker that's away keeps its place in a step that has no room for another" {
+  var run = run_with([ann, bo])
+  run.disconnect(bo, dawn)
+  for index in 2..max_workers { run.join(Worker { name: "worker-{index}", session: 0 }) }
+  expect run.join(cy) fails :too_many_workers
+  expect run.join(Worker { ..bo, session: 9 }) succeeds
+}
+
+test "each worker that's away has its own three seconds" {
+  var run = run_with([ann, bo, cy])
+  run.report(ann, 1, 1.0)
+  run.disconnect(bo, dawn)
+  run.disconnect(cy, dawn + 1s)
+  expect run.next_deadline() == dawn + 3s
+  run.pass_time(dawn + 4s - 1us)
+  expect run.means() == [] and run.next_deadline() == dawn + 4s
+  run.pass_time(dawn + 4s)
+  expect run.means() == [1.0] and run.next_deadline() == MonotonicTime.distant_future()
 }
 
 test "a run that's short of memory finishes the step that it has begun, and takes no other" {

@@ -20,6 +20,8 @@ fn main() {
   check_longest_run(port)
   check_crowd_near_limit(port)
   check_broken_connections(port)
+  check_broken_replies(port)
+  check_stopped_job(port)
   check_full_listener(port)
   for window in [1, 1000] { check_long_saved_run(port, window) }
   check_saved_run_near_limit(port)
@@ -253,9 +255,73 @@ fn check_broken_connections(port: net.Port) {
     if bo.next() is not none { panic("a worker that had left was answered") }
 
     net.reset(cy)
-    ann.add("report 1 2\nstatus\n")
-    expect_lines(ann, ["rate 2 1", "status step 2 rate 1 best 3 live 1 reported 0 awaiting ann"])
+    ann.add("status\nreport 1 2\nstatus\n")
+    expect_lines(ann, [
+      "status step 1 rate 1 best none live 3 reported 1 awaiting ann cy",
+      "rate 2 1",
+      "status step 2 rate 1 best 3 live 1 reported 0 awaiting ann",
+    ])
   })
+}
+
+// Three workers ask for more than their sockets hold, and read none of it. The one that stays
+// connected times out, and leaves at once. Those whose connections break have three seconds.
+fn check_broken_replies(port: net.Port) {
+  with_server(port, "--timeout 1s", "4G", () => {
+    ann = join(port, "ann")
+    ann.add(reports_from(1))
+    expect_lines(ann, List.filled_by(batch_size, i => "rate {i + 2} 1"))
+
+    step = batch_size + 1
+    hung = join(port, "hung", step)
+    closed = join(port, "closed", step)
+    broken = join(port, "broken", step)
+    ann.add("report {step} {-step}\n")
+
+    histories = "history\n".repeat(4000)
+    hung.add(histories)
+    broken.add(histories)
+    closed.add(histories)
+    _ = take closed
+    _ = tasks.sleep(300ms)
+    net.reset(broken)
+
+    var status = ""
+    while status == "" or status.ends_with(" hung") {
+      _ = tasks.sleep(50ms)
+      status = read_line(connect_and_send(port, "status\n"))
+    }
+
+    if not status.ends_with(" live 3 reported 1 awaiting broken closed") {
+      panic("wrong: {status}")
+    }
+
+    expect_lines(ann, ["rate {step + 1} 1"])
+  })
+}
+
+// A job is preempted with ann waiting for bo. His connection and the signal race to the server.
+fn check_stopped_job(port: net.Port) {
+  for attempt in 0..10 {
+    options = "--workers 2 --data stopped-{attempt}"
+    server = start_server(port, options, "4G")
+    (ann, bo) = (join(port, "ann"), join(port, "bo"))
+    ann.add("report 1 6\n")
+    while not read_line(connect_and_send(port, "status\n")).contains(" reported 1 ") {}
+
+    (ended, _) = tasks.all(
+      () => {
+        if attempt % 2 == 0 { _ = tasks.yield_now() }
+        exec.stop(server, :term, 10s)
+      },
+      () => Net.shutdown(bo),
+    )
+    if ended is not :exited(0) { panic("the server didn't stop cleanly") }
+    expect_lines(ann, ["error stopping"])
+    with_server(port, options, "4G", () => {
+      expect_lines(connect_and_send(port, "history\n"), ["end"])
+    })
+  }
 }
 
 // Operators connect until there's no room for another, and a worker in a long step keeps its place.
@@ -364,9 +430,9 @@ fn check_saved_run_near_limit(port: net.Port) {
   }
 }
 
-fn join(port: net.Port, name: Str) -> net.Conn {
+fn join(port: net.Port, name: Str, open_step: Int = 1) -> net.Conn {
   worker = connect_and_send(port, "join {name}\n")
-  expect_lines(worker, ["rate 1 1"])
+  expect_lines(worker, ["rate {open_step} 1"])
   worker
 }
 
