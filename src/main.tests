@@ -1084,6 +1084,80 @@ test "a worker that drops after its report doesn't hold up that step, and is awa
   })
 }
 
+const nobody_at_step_2 = "status step 2 rate 1 best 5 live 0 reported 0\n"
+
+test "a job that restarts while the server stays up waits for --workers again" with scenarios {
+  options = each("--data runs/one", "")
+  (first, second) = each(("ann", "bo"), ("cy", "di"))
+  with_job_at_step_2(options, () => {
+    close("ann")
+    close("bo")
+    expect status() == nobody_at_step_2
+    expect_job_completes_step_2(first, second)
+  })
+}
+
+test "a job that dies in the middle of a step leaves it open, with no reports" with scenarios {
+  (first, last) = each(("bo", "ann"), ("ann", "bo"))
+  with_job_at_step_2(scenario: () => {
+    expect send("ann", "report 2 100\n") == ""
+    close(first)
+    wait(1s)
+    close(last)
+    expect status() == nobody_at_step_2
+    wait(4s)
+    expect status() == nobody_at_step_2
+    expect_job_completes_step_2()
+  })
+}
+
+test "the last worker ends no step by timing out, or by an error" with scenarios {
+  last_words = each("status\n", "history\n".repeat(4000), "bye\n", "report 3 0\n")
+  with_job_at_step_2("--timeout 10s", () => {
+    expect send("ann", "report 2 100\n") == ""
+    close("ann")
+    _ = write_bytes_until("bo", last_words, 0s, _ => true)
+    wait(11s)
+    expect status() == nobody_at_step_2
+    close("bo")
+    expect_job_completes_step_2()
+  })
+}
+
+test "once everyone has gone, the wait for --workers is over --timeout after the first new join"
+    with scenarios {
+  // A join that was followed by everyone going again doesn't count.
+  has_false_start = each(false, true)
+  with_job_at_step_2("--data runs/one --timeout 2s", () => {
+    close("ann")
+    close("bo")
+    wait(3s)
+    if has_false_start {
+      expect send("cy", "join cy\n") == "rate 2 1\n"
+      wait(1s)
+      close("cy")
+    }
+
+    _ = write_bytes_until("ann", "join ann\nreport 2 6\n", 0s, _ => true)
+    wait(1s)
+    expect send_briefly("ann", "") == "rate 2 1\n"
+    expect_after(900ms, "ann", "rate 3 0.5\n")
+  })
+}
+
+test "step 1 still waits without limit for a job that has gone and begun to come back"
+    with scenarios {
+  with_server("--workers 2 --timeout 2s", () => {
+    join_all(["ann", "bo"])
+    close("ann")
+    close("bo")
+    expect send("ann", "join ann\nreport 1 2\n") == "rate 1 1\n"
+    wait(1m)
+    expect receive("ann") == ""
+    expect send("bo", "join bo\nreport 1 4\n") == "rate 1 1\nrate 2 1\n"
+  })
+}
+
 // ## Workers that act at the same time
 
 // A report has two effects: the loss is taken, and later the worker collects its rate. So has
