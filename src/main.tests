@@ -1178,7 +1178,7 @@ type ShortWindow = Int where 1 <= it <= 3
 data Model {
   window: ShortWindow,
   starting_workers: Int = 1,
-  ever_joined: Set<Text> = Set(),  // since this start
+  ever_joined: Set<Text> = Set(),  // since this start, or since everyone went
   is_wait_over: Bool = false,
   live: Set<Text> = Set(),
   away_since: Map<Text, Int> = Map(),  // when each live worker's connection ended, if it has, in ms
@@ -1201,7 +1201,25 @@ fn Model.join(edit self, name: Str) -> Bool {
   true
 }
 
-fn Model.disconnect(edit self, name: Str, now: Int) { @away_since[name] = now }
+fn Model.disconnect(edit self, name: Str, now: Int) {
+  @away_since[name] = now
+  @forget_job_if_gone()
+}
+
+fn Model.time_out(edit self, name: Str) {
+  @live.swap_remove(name)
+  @forget_job_if_gone()
+  @settle()
+}
+
+fn Model.forget_job_if_gone(edit self) {
+  if @live.any(name => @is_connected(name)) { return }
+  @live.clear()
+  @away_since.clear()
+  @losses.clear()
+  @ever_joined.clear()
+  @is_wait_over = false
+}
 
 fn Model.leave(edit self, name: Str) {
   @live.swap_remove(name)
@@ -1372,6 +1390,7 @@ type Move =
   | report(Name, Loss, steps_behind: Lag)
   | train_all(Loss)  // Every worker that isn't waiting reports the open step.
   | disconnect(Name)
+  | restart_job(first_back: Name)  // Every connection ends, and then one worker joins.
   | wait(Seconds)
 
 type Moves = List<Move> where it.size <= 24
@@ -1456,6 +1475,10 @@ fn Clients.play(edit self, move: Move) {
     :report(worker, loss, steps_behind) => @report(worker.name, open - steps_behind, loss)
     :train_all(loss) => for worker in Name.all { @report(worker.name, open, loss) }
     :disconnect(worker) => @disconnect(worker.name)
+    :restart_job(first_back) => {
+      for worker in Name.all { @disconnect(worker.name) }
+      @join(first_back.name)
+    }
     :wait(seconds) => wait(1s * seconds)
   }
 }
@@ -1529,7 +1552,7 @@ fn Clients.outlast_timeout(edit self, silent: Name?) {
   if dropped is some(worker) {
     expect receive(worker.name) == "error timed_out\n"
     close(worker.name)
-    @model.leave(worker.name)
+    @model.time_out(worker.name)
   }
 }
 
