@@ -8,7 +8,7 @@ None.
 2. The rate never rises, and never goes below the floor.
 3. From step `--window` on, the rate is cut when the window's average hasn't improved for the patience, and only then. After a cut, there's no other until the cooldown has passed and the patience has run out again.
 4. A step's rate depends only on the reports for earlier steps. Once it's been given, nothing changes it.
-5. No step ends without the loss of a worker that's connected, or whose connection ended less than 3 seconds ago, unless it timed out. Nobody's loss is counted twice.
+5. No step ends without the loss of a worker that's connected, or whose connection ended less than 3 seconds ago, unless it timed out or rule 15 dropped it. Nobody's loss is counted twice.
 6. Once the wait for `--workers` is over, a worker that has gone for good holds up the others for just 3 seconds.
 7. Neither a shutdown nor a full history ends a step with only some of its losses.
 8. With `--data`, once anyone has been told a step's rate or its line of history, no stop and restart on the same folder changes or loses it.
@@ -18,6 +18,7 @@ None.
 12. A `warming` step never sets the best, counts against the patience or brings a cut.
 13. With `--window 1`, which is the default, each step is judged by exactly its own mean.
 14. With `--data`, stopping the server and its workers within 3 seconds of each other, in any order, never saves a step with only some of its losses.
+15. When the last connected worker goes, in any way, that ends no step. At once nobody is live, the open step's reports are dropped, and the wait for `--workers` begins again from no names.
 
 ## Other rules that a user would notice
 - A step's rate is decided when the step before it ends, so the step's own losses only affect later rates.
@@ -27,14 +28,14 @@ None.
 - Each worker's loss has the same weight in a step's mean.
 - A window's means are added from the oldest, and each has the same weight, however many workers its step had.
 - Neither a cut nor a restart empties the window.
-- A loss that a worker reported still counts if it leaves before the step ends.
+- A loss that a worker reported still counts if it leaves before the step ends, so long as some worker is always connected.
 - A worker is live from when it joins until 3 seconds after its connection ends, or until it has been silent for too long. So one that keeps sending heartbeats and never reports holds up the step without limit.
 - A connection that the server closes after an error, other than `timed_out`, leaves its worker the same 3 seconds as one that broke.
 - A worker counts toward a step's 10,000 during its 3 seconds, and can take its place again even if the step is full.
 - A name stays taken until its connection ends or times out. So if a worker's machine dies, its replacement and the others may wait for `--timeout`.
-- `--workers` counts the different names that have joined since this start, even those that have left since. A join that's refused isn't counted.
+- `--workers` counts the different names that have joined since nobody was connected, even those that have left since. A join that's refused isn't counted.
 - If fewer than `--workers` ever join, step 1 never ends, even after a restart. That includes a job that's larger than the server has room for, since it starts anyway, and tells the extra workers `busy`. Each connection needs a file descriptor and 128 KB of the memory limit.
-- After a restart at a later step, the wait for `--workers` is also over once `--timeout` has passed since the first join, even if that worker has left. It doesn't run out during a shutdown.
+- At a later step, the wait for `--workers` is also over once `--timeout` has passed since its first join, even if that worker has left, so long as others are still connected. It doesn't run out during a shutdown.
 - `join NAME STEP` makes the worker live at once, so the open step waits while it replays the earlier ones.
 - The seven options that belong to a run are compared by value, so 1 and 1.0 are the same. A refused start names each one that differs.
 - A start that then can't listen is still a run's first start, and saves its options. To change them before any step has ended, remove the folder.
@@ -51,6 +52,6 @@ None.
 - Any input restarts a worker's `--timeout`, even part of a line, so `status` can be a heartbeat in a long step. The time doesn't run while it waits for the others.
 - A worker that stops reading a long reply is dropped after `--timeout` too, with no error line.
 - A worker that closes its sending side while it waits has ended its connection, and gets no rate.
-- When memory runs short, a step that already has a loss is finished. Every report for the next is refused until a restart, even if memory is freed sooner, and the history can still be read.
+- When memory runs short, a step that already has a loss is finished, unless its whole job goes. Every report for the next is refused until a restart, even if memory is freed sooner, and the history can still be read.
 - Once a shutdown has begun, every report is answered `error stopping`, unless it's refused for another reason. A worker that goes after that, or whose 3 seconds weren't yet up, still counts as live, so no step ends without it.
 - Anyone who can reach the port may join, or read the history. Nothing limits one client's share, so it can take every connection, or use enough memory that other connections are ended.

@@ -15,8 +15,8 @@ A TCP server that decides the learning rate for data-parallel training workers. 
 | `--patience` | 10 | How many steps in a row without improvement bring a cut |
 | `--cooldown` | 0 | How many steps after a cut don't count against the patience |
 | `--window` | 1 | How many steps' mean losses are averaged to judge the latest, from 1 to 1,000 |
-| `--workers` | 1 | How many workers have to join, after each start, before a step can end. Set it to the size of your job, or the first to connect runs ahead |
-| `--timeout` | 10m | How long a worker may be silent before it's dropped. Set it above your slowest step. It also limits the wait for `--workers` after a restart |
+| `--workers` | 1 | How many workers have to join, after each start and whenever all of them have gone, before a step can end. Set it to the size of your job, or the first to connect runs ahead |
+| `--timeout` | 10m | How long a worker may be silent before it's dropped. Set it above your slowest step. It also limits the wait for `--workers`, except at step 1 |
 | `--data` | | The folder that keeps the run through a restart. It's created if it's missing |
 
 One process serves one run. Without `--data`, nothing is saved, and a restart begins a new run.
@@ -47,11 +47,18 @@ With `--window N`, a step is judged by the average of the last N steps' mean los
 A larger window smooths more, but takes about N steps longer to notice a plateau. A cut doesn't empty it, so for a while it still holds losses from the old rate. A `--cooldown` of about N lets those pass before the patience counts again.
 
 ## Workers that go
-The server can't know whether a worker will come back, so **a worker whose connection ends stays live for 3 more seconds,** in `status` too. The open step waits for it, and a join under its name takes its place. Otherwise it then leaves, and the others go on without it. One that's dropped for `--timeout` leaves at once.
+The server can't know whether a worker will come back, so it follows two rules.
 
-That has limits:
+**A worker whose connection ends stays live for 3 more seconds,** in `status` too. The open step waits for it, and a join under its name takes its place. Otherwise it then leaves, and the others go on without it. One that's dropped for `--timeout` leaves at once.
+
+**When the last connected worker goes, in any way, that ends no step.** At once nobody is live, the open step's reports are dropped, and the wait for `--workers` begins again from no names. That wait is also over `--timeout` after the first new join, except at step 1. This needs no `--data`.
+
+The rules have limits:
 - The 3 seconds are fixed. A worker that takes longer to come back may find that its step has ended without its loss, and isn't told so.
 - They start when the server sees the connection end. If a worker's machine dies without closing it, the others wait for `--timeout`, and its name stays taken until then.
+- A job only counts as gone if there's a moment when none of its workers is connected. If they go more than 3 seconds apart, or one comes back before the last has gone, a step can end without those that are away for longer than that.
+- If every connection drops at once, even for a moment, the reports are dropped, and workers have to send them again. Only `--workers` then keeps the first one back from ending steps alone, so set it to the size of your job.
+- A job that comes back with fewer than `--workers` waits for `--timeout`, or at step 1 without limit.
 - With `--data`, you can stop the server and its workers in any order, so long as that's within 3 seconds. If it may take longer, stop the server first.
 
 ## Keeping the run

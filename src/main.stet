@@ -76,7 +76,7 @@ fn changed_options(saved: Settings, given: Settings) -> Text {
 fn main() {
   options = cli.read<Options>("plateau")
   var (opened, restored) = open_run(options)
-  var run = Run.new(take restored, options.workers)
+  var run = Run.new(take restored, options.workers, options.timeout)
   with Owner = mailbox.new(), Progress = StepCounter { count: run.schedule.history.size } {
     tasks.cancel_when(() => owner.serve(edit run, edit opened), () => listen(options))
   }
@@ -96,9 +96,7 @@ fn listen(options: Options) {
     port => Console.line("listening on {options.listen.line_with_port(port)}"),
     connection => talk.handle_connection(edit connection, options.timeout),
     talk.send_goodbye,
-    background: () => {
-      _ = tasks.all(owner.keep_time, () => owner.time_start(options.timeout))
-    },
+    background: owner.keep_time,
   )
   if not has_listened { tasks.quit(1) }
 }

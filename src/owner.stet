@@ -10,8 +10,9 @@ import ./journal { Journal }
 import ./memory
 import ./schedule { Rate, Step, StepNumber }
 import ./training {
-  Refusal, Run, Worker, counts_starter, drops_overdue, keeps_others, keeps_rates, keeps_record,
-  keeps_workers, settles, stays_full, with_loss,
+  Refusal, Run, Worker, counts_starter, drops_overdue, ends_overdue_wait, has_no_job, is_last,
+  keeps_others, keeps_rates, keeps_record, keeps_wait, keeps_workers, settles, stays_full,
+  times_wait, with_loss,
 }
 
 // A status names only this many of the workers that the open step is waiting for.
@@ -23,12 +24,11 @@ pub const page_size = 256
 pub shared port Owner = mailbox.Mailbox<Request, Reply>
 
 pub type Request =
-  | join(Worker, step: StepNumber?)  // With no step, it starts at the open one.
+  | join(Worker, step: StepNumber?, now: MonotonicTime)  // With no step, it starts at the open one.
   | report(Worker, step: StepNumber, loss: F64)
   | disconnect(Worker, now: MonotonicTime)
   | time_out(Worker)
   | pass_time(now: MonotonicTime)
-  | give_up_waiting
   | rate(StepNumber)
   | status
   | history(first: StepNumber, last: StepNumber)
@@ -51,24 +51,11 @@ pub data Status {
 
 // The owner publishes its progress here, so that a connection can wait for a step to end while it
 // also watches its socket, and `keep_time` for the next deadline.
-pub shared port Progress = StepCounter {
-  ended_steps,
-  publish,
-  has_joins,
-  publish_join,
-  next_deadline,
-  publish_deadline,
-}
-
+pub shared port Progress = StepCounter { ended_steps, publish, next_deadline, publish_deadline }
 pub const step_ended = tasks.Notify.new()
-const worker_joined = tasks.Notify.new()
 const deadline_moved = tasks.Notify.new()
 
-pub data StepCounter {
-  count: Size,
-  has_had_join: Bool = false,
-  deadline: MonotonicTime = MonotonicTime.distant_future(),
-}
+pub data StepCounter { count: Size, deadline: MonotonicTime = MonotonicTime.distant_future() }
 
 fn StepCounter.ended_steps(self) -> Size { @count }
 
@@ -76,13 +63,6 @@ fn StepCounter.publish(edit self, count: Size) {
   if count == @count { return }
   @count = count
   step_ended.wake_all()
-}
-
-fn StepCounter.has_joins(self) -> Bool { @has_had_join }
-
-fn StepCounter.publish_join(edit self) {
-  @has_had_join = true
-  worker_joined.wake_all()
 }
 
 fn StepCounter.next_deadline(self) -> MonotonicTime { @deadline }
@@ -108,15 +88,6 @@ pub fn keep_time() {
   }
 }
 
-// Tells the owner when `timeout` has passed since the first join. A shutdown keeps out the workers
-// that haven't come yet, so it mustn't end a step without them.
-pub fn time_start(timeout: Duration) {
-  if not worker_joined.wait_until(forever, () => Progress.has_joins()) { return }
-  if tasks.sleep(timeout) is not :woke or listener.is_draining() { return }
-
-  _ = mailbox.call(Owner, :give_up_waiting) catch _ { return }  // The server is stopping.
-}
-
 // Answers requests until the task is canceled.
 pub fn serve(edit run: Run, edit journal: Journal?) {
   mailbox.serve(Owner, request => handle(edit run, edit journal, request))
@@ -138,7 +109,6 @@ fn handle(edit run: Run, edit journal: Journal?, request: Request) -> Reply {
   if edit journal is some(opened) { save_or_quit(edit opened, run) }
   Progress.publish(run.schedule.history.size)
   Progress.publish_deadline(run.next_deadline())
-  if request is :join(_, _) and reply is not :refused(_) { Progress.publish_join() }
   reply
 }
 
@@ -166,11 +136,11 @@ fn answer(edit run: Run, request: Request) -> Reply fails Refusal {
     }
   }
 
-  claim if request is :join(_, asked) and succeeds {
+  claim if request is :join(_, asked, _) and succeeds {
     result is :rate(step, _) and step == (asked else run.schedule.open_step())
   }
 
-  claim if request is :join(_, some(asked)) and asked > (old run).schedule.open_step() {
+  claim if request is :join(_, some(asked), _) and asked > (old run).schedule.open_step() {
     fails Refusal.future_step
   }
 
@@ -190,12 +160,15 @@ fn answer(edit run: Run, request: Request) -> Reply fails Refusal {
   claim if fails Refusal.out_of_memory { run.is_full and run.losses.count() == 0 }
   claim stays_full(old run, run) and run.is_full == old run.is_full
 
-  claim run.has_given_up == old run.has_given_up or request is :give_up_waiting
+  // No step ends without a worker that's there or may yet come back, or when nobody is connected.
+  claim if run.schedule.history.size > (old run).schedule.history.size {
+    not run.connected.is_empty() and every name: Text { is_accounted_for(old run, request, name) }
+  }
 
   // A request is never refused without a cause.
   claim if fails {
     match request {
-      :join(worker, step) => run.connected.has(worker.name)
+      :join(worker, step, _) => run.connected.has(worker.name)
         or (step is some(asked) and asked > run.schedule.open_step())
         or (not run.away.has(worker.name)
           and run.awaited.count() + run.losses.count() >= training.max_workers)
@@ -203,20 +176,15 @@ fn answer(edit run: Run, request: Request) -> Reply fails Refusal {
         or step > run.schedule.open_step()
         or (step == run.schedule.open_step() and run.is_full)
       :rate(step) => step > run.schedule.open_step()
-      :disconnect(_, _)
-        | :time_out(_)
-        | :pass_time(_)
-        | :give_up_waiting
-        | :status
-        | :history(_, _) => false
+      :disconnect(_, _) | :time_out(_) | :pass_time(_) | :status | :history(_, _) => false
     }
   }
 
   match request {
-    :join(worker, asked) => {
+    :join(worker, asked, now) => {
       step = asked else run.schedule.open_step()
       rate = run.schedule.rate_for(step) else fail Refusal.future_step
-      run.join(worker)
+      run.join(worker, now)
       :rate(step, rate)
     }
     :report(worker, step, loss) => {
@@ -235,10 +203,6 @@ fn answer(edit run: Run, request: Request) -> Reply fails Refusal {
       run.pass_time(now)
       :done
     }
-    :give_up_waiting => {
-      run.give_up_waiting()
-      :done
-    }
     :rate(step) => :rate(step, run.schedule.rate_for(step) else fail Refusal.future_step)
     :status => :status(status_of(run))
     :history(first, last) => :history(first, page_of(run.schedule.history, first, last))
@@ -248,9 +212,10 @@ fn answer(edit run: Run, request: Request) -> Reply fails Refusal {
 // Says that the request did what it asks for, and nothing else.
 spec fn does_as_asked(before: Run, request: Request, after: Run) -> Bool {
   match request {
-    :join(worker, _) => after.is_connected(worker)
+    :join(worker, _, now) => after.is_connected(worker)
       and not before.connected.has(worker.name)
       and counts_starter(before, after, worker.name)
+      and times_wait(before, after, now)
       and keeps_others(before, after, worker.name)
       and identical(after.schedule, before.schedule)
       and identical(after.losses, before.losses)
@@ -259,23 +224,32 @@ spec fn does_as_asked(before: Run, request: Request, after: Run) -> Bool {
     )
       and keeps_workers(before, after)
       and settles(before.schedule, with_loss(before.losses, worker.name, loss), after)
+    :disconnect(worker, _) | :time_out(worker) if is_last(before, worker) =>
+      has_no_job(after) and identical(after.schedule, before.schedule)
     :disconnect(worker, now) if before.is_connected(worker) => after.away.get(worker.name)
         == now + 3s
       and keeps_others(before, after, worker.name)
-      and identical(after.starters, before.starters)
+      and keeps_wait(before, after)
       and identical(after.schedule, before.schedule)
       and identical(after.losses, before.losses)
     :time_out(worker) if before.is_connected(worker) => not after.is_live(worker.name)
       and keeps_others(before, after, worker.name)
-      and identical(after.starters, before.starters)
+      and keeps_wait(before, after)
       and settles(before.schedule, before.losses, after)
     :pass_time(now) => drops_overdue(before, after, now)
-      and identical(after.starters, before.starters)
-      and settles(before.schedule, before.losses, after)
-    :give_up_waiting => after.has_given_up == not before.schedule.history.is_empty()
-      and keeps_workers(before, after)
+      and ends_overdue_wait(before, after, now)
       and settles(before.schedule, before.losses, after)
     else => identical(after, before)
+  }
+}
+
+// Says that a step which this request ends won't wrongly lack this name's loss. Either the step has
+// it, or the worker has timed out, has used up its time away, or isn't there at all.
+spec fn is_accounted_for(before: Run, request: Request, name: Str) -> Bool {
+  before.losses.has(name) or not before.is_live(name) or match request {
+    :report(worker, _, _) | :time_out(worker) => worker.name == name
+    :pass_time(now) => before.away.get(name) is some(deadline) and deadline <= now
+    else => false
   }
 }
 

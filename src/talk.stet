@@ -76,7 +76,7 @@ fn serve_commands(edit connection: Connection, edit member: Member?, worker_time
         member = Member { worker }
         connection.idle_timeout = worker_timeout
         connection.write_timeout = worker_timeout  // It may also hang with a reply unread.
-        relay(edit connection, :join(worker, step))
+        relay(edit connection, :join(worker, step, Clock.monotonic()))
       }
       :report(step, loss) => {
         worker = member?.worker else fail Rejection { word: "not_joined" }
@@ -92,7 +92,8 @@ fn serve_commands(edit connection: Connection, edit member: Member?, worker_time
 
 spec fn is_made_for(request: Request, command: Command) -> Bool {
   match command {
-    :join(name, step) => request is :join(worker, asked) and worker.name == name and asked == step
+    :join(name, step) =>
+      request is :join(worker, asked, _) and worker.name == name and asked == step
     :report(step, loss) => match request {
       :report(_, reported_step, reported_loss) =>
         reported_step == step and identical(reported_loss, loss)

@@ -22,11 +22,15 @@ pub type Run {
   pub readonly schedule: Schedule,
 
   // No step ends until this many workers have joined, or the first to connect would run ahead of
-  // the others. `starters` has the names of the first so many, whether or not they're still live.
+  // the others. `starters` has the names of the first so many since nobody was connected, whether
+  // or not they're still live.
   pub readonly starting_workers: WorkerCount,
   pub readonly starters: Set<Text> = Set(),
 
-  // After a restart, some of those workers may be gone for good, so that wait can be given up.
+  // After step 1, some of those workers may be gone for good. So that wait is given up at a
+  // deadline, which is `wait_limit` after the first join.
+  pub readonly wait_limit: Duration,
+  pub readonly wait_deadline: MonotonicTime? = none,
   pub readonly has_given_up: Bool = false,
 
   // A live worker is either connected, with a session, or away, with the time when it will leave.
@@ -49,7 +53,10 @@ pub type Run {
   }
 
   // Step 1 waits for the whole job, however long that takes.
-  claim if @has_given_up { not @schedule.history.is_empty() }
+  claim if @has_given_up or @wait_deadline is not none { not @schedule.history.is_empty() }
+
+  // Nothing is left of a job whose last connection has gone, so nothing of it can end a step.
+  claim if @connected.is_empty() { has_no_job(self) }
 
   // A step never stays open once it has all that it needs.
   claim not is_complete(self, @losses)
@@ -73,6 +80,7 @@ pub spec fn keeps_rates(before: Schedule, after: Schedule) -> Bool {
 pub spec fn keeps_record(before: Run, after: Run) -> Bool {
   identical(after.schedule.settings, before.schedule.settings)
     and after.starting_workers == before.starting_workers
+    and after.wait_limit == before.wait_limit
     and before.schedule.history.size <= after.schedule.history.size
     and identical(after.schedule.history[..before.schedule.history.size], before.schedule.history)
 }
@@ -102,7 +110,47 @@ pub spec fn keeps_others(before: Run, after: Run, name: Str) -> Bool {
 pub spec fn keeps_workers(before: Run, after: Run) -> Bool {
   identical(after.connected, before.connected)
     and identical(after.away, before.away)
-    and identical(after.starters, before.starters)
+    and keeps_wait(before, after)
+}
+
+// Says that the wait for `starting_workers` is as it was.
+pub spec fn keeps_wait(before: Run, after: Run) -> Bool {
+  identical(after.starters, before.starters)
+    and after.wait_deadline == before.wait_deadline
+    and after.has_given_up == before.has_given_up
+}
+
+// Says that nobody is live or has reported, and that the wait for `starting_workers` hasn't begun.
+pub spec fn has_no_job(run: Run) -> Bool {
+  run.connected.is_empty()
+    and run.away.is_empty()
+    and run.losses.count() == 0
+    and run.starters.is_empty()
+    and run.wait_deadline is none
+    and not run.has_given_up
+}
+
+// Says that the first join starts the wait's time, except at step 1, and that no other changes it.
+pub spec fn times_wait(before: Run, after: Run, now: MonotonicTime) -> Bool {
+  is_first = before.connected.is_empty() and not before.schedule.history.is_empty()
+  after.has_given_up == before.has_given_up
+    and after.wait_deadline
+      == if is_first { some(now + before.wait_limit) } else { before.wait_deadline }
+}
+
+// Says that the wait is given up if its deadline had passed by `now`, and not otherwise.
+pub spec fn ends_overdue_wait(before: Run, after: Run, now: MonotonicTime) -> Bool {
+  if before.wait_deadline is some(deadline) and deadline <= now {
+    after.has_given_up
+      and after.wait_deadline is none
+      and identical(after.starters, before.starters)
+  } else {
+    keeps_wait(before, after)
+  }
+}
+
+pub spec fn is_last(run: Run, worker: Worker) -> Bool {
+  run.is_connected(worker) and run.connected.size == 1
 }
 
 // Says that the workers whose time was up by `now` have left, and no others.
@@ -143,14 +191,16 @@ pub fn with_loss(take losses: Losses, name: Str, loss: F64) -> Losses {
 }
 
 // The schedule may be one that was saved. Nothing else outlasts a restart.
-pub fn Run.new(take schedule: Schedule, starting_workers: WorkerCount) -> Run {
+pub fn Run.new(
+  take schedule: Schedule,
+  starting_workers: WorkerCount,
+  wait_limit: Duration,
+) -> Run {
   claim identical(result.schedule, schedule)
-  claim result.starting_workers == starting_workers and not result.is_full
-  claim not result.has_given_up
-  claim result.starters.is_empty() and result.losses.count() == 0
-  claim result.connected.is_empty() and result.away.is_empty()
+  claim result.starting_workers == starting_workers and result.wait_limit == wait_limit
+  claim has_no_job(result) and not result.is_full
 
-  Run { schedule, starting_workers }
+  Run { schedule, starting_workers, wait_limit }
 }
 
 pub fn Run.has_started(self) -> Bool { @has_given_up or @starters.size >= @starting_workers }
@@ -163,12 +213,15 @@ pub fn Run.is_connected(self, worker: Worker) -> Bool {
 
 // The open step then waits for this worker too, unless that name has already reported it. If a
 // worker of that name is away, this one takes its place.
-pub fn Run.join(edit self, worker: Worker) fails Refusal {
+pub fn Run.join(edit self, worker: Worker, now: MonotonicTime) fails Refusal {
   claim if succeeds {
     not (old @connected).has(worker.name) and @is_connected(worker)
   }
 
-  claim if succeeds { counts_starter(old self, self, worker.name) }
+  claim if succeeds {
+    counts_starter(old self, self, worker.name) and times_wait(old self, self, now)
+  }
+
   claim if fails { identical(self, old self) }
   claim if fails {
     @connected.has(worker.name)
@@ -177,7 +230,7 @@ pub fn Run.join(edit self, worker: Worker) fails Refusal {
 
   claim keeps_others(old self, self, worker.name)
   claim identical(@schedule, old @schedule) and identical(@losses, old @losses)
-  claim @is_full == old @is_full and @has_given_up == old @has_given_up
+  claim @is_full == old @is_full
 
   if @connected.has(worker.name) { fail Refusal.name_taken }
 
@@ -185,6 +238,10 @@ pub fn Run.join(edit self, worker: Worker) fails Refusal {
   if not @away.has(worker.name) and not @losses.has(worker.name) {
     if @awaited.count() + @losses.count() >= max_workers { fail Refusal.too_many_workers }
     @awaited.add(worker.name)
+  }
+
+  if @connected.is_empty() and not @schedule.history.is_empty() {
+    @wait_deadline = now + @wait_limit
   }
 
   @away.swap_remove(worker.name)
@@ -206,8 +263,7 @@ pub fn Run.report(edit self, worker: Worker, step: StepNumber, loss: F64) fails 
     identical(self, old self)
   }
 
-  claim keeps_workers(old self, self)
-  claim @is_full == old @is_full and @has_given_up == old @has_given_up
+  claim keeps_workers(old self, self) and @is_full == old @is_full
 
   if not @is_connected(worker) { fail Refusal.not_joined }
   if step > @schedule.open_step() { fail Refusal.future_step }
@@ -220,36 +276,44 @@ pub fn Run.report(edit self, worker: Worker, step: StepNumber, loss: F64) fails 
   end_step_if_complete(edit @schedule, edit @losses, edit @awaited, @connected, @away, has_started)
 }
 
-// The worker stays live for the grace period, so the end of a connection never ends a step.
+// The worker stays live for the grace period, unless it was the last one connected. Either way, the
+// end of a connection ends no step.
 pub fn Run.disconnect(edit self, worker: Worker, now: MonotonicTime) {
-  claim if (old self).is_connected(worker) {
+  claim identical(@schedule, old @schedule) and @is_full == old @is_full
+  claim if is_last(old self, worker) {
+    has_no_job(self)
+  } else if (old self).is_connected(worker) {
     @away.get(worker.name) == now + 3s
+      and keeps_others(old self, self, worker.name)
+      and keeps_wait(old self, self)
+      and identical(@losses, old @losses)
   } else {
     identical(self, old self)
   }
 
-  claim keeps_others(old self, self, worker.name) and identical(@starters, old @starters)
-  claim identical(@schedule, old @schedule) and identical(@losses, old @losses)
-  claim @is_full == old @is_full and @has_given_up == old @has_given_up
-
   if not @is_connected(worker) { return }
+  if @connected.size == 1 { return @forget_job() }
 
   @connected.swap_remove(worker.name)
   @away[worker.name] = now + grace_period
 }
 
-// The worker leaves at once. A loss that it has already reported still counts.
+// The worker leaves at once. A loss that it has reported still counts, if another is connected.
 pub fn Run.time_out(edit self, worker: Worker) {
-  claim if (old self).is_connected(worker) {
-    not @is_live(worker.name) and settles(old @schedule, old @losses, self)
+  claim @is_full == old @is_full
+  claim if is_last(old self, worker) {
+    has_no_job(self) and identical(@schedule, old @schedule)
+  } else if (old self).is_connected(worker) {
+    not @is_live(worker.name)
+      and keeps_others(old self, self, worker.name)
+      and keeps_wait(old self, self)
+      and settles(old @schedule, old @losses, self)
   } else {
     identical(self, old self)
   }
 
-  claim keeps_others(old self, self, worker.name) and identical(@starters, old @starters)
-  claim @is_full == old @is_full and @has_given_up == old @has_given_up
-
   if not @is_connected(worker) { return }
+  if @connected.size == 1 { return @forget_job() }
 
   has_started = @has_started()
   @connected.swap_remove(worker.name)
@@ -257,23 +321,41 @@ pub fn Run.time_out(edit self, worker: Worker) {
   end_step_if_complete(edit @schedule, edit @losses, edit @awaited, @connected, @away, has_started)
 }
 
+// The whole job has gone, and may come back. So the run waits for it as it would after a restart.
+fn Run.forget_job(edit self) {
+  @connected.clear()
+  @away.clear()
+  @awaited = Names.new()
+  @losses = Losses.new()
+  @starters.clear()
+  @wait_deadline = none
+  @has_given_up = false
+}
+
 // When `pass_time` next has something to do, which may be in the distant future.
 pub fn Run.next_deadline(self) -> MonotonicTime {
   claim every _, deadline in @away { result <= deadline }
+  claim if @wait_deadline is some(deadline) { result <= deadline }
 
-  var earliest = MonotonicTime.distant_future()
+  var earliest = @wait_deadline else MonotonicTime.distant_future()
   for _, deadline in @away { earliest = min(earliest, deadline) }
 
   earliest
 }
 
-// The workers whose grace period is over leave. Losses that they reported still count.
+// The workers whose grace period is over leave, and losses that they reported still count. If the
+// wait for `starting_workers` has run out, it's given up, but live workers are still awaited.
 pub fn Run.pass_time(edit self, now: MonotonicTime) {
-  claim drops_overdue(old self, self, now) and identical(@starters, old @starters)
-  claim settles(old @schedule, old @losses, self)
-  claim @is_full == old @is_full and @has_given_up == old @has_given_up
+  claim drops_overdue(old self, self, now) and ends_overdue_wait(old self, self, now)
+  claim settles(old @schedule, old @losses, self) and @is_full == old @is_full
 
-  has_started = @has_started()
+  var has_started = @has_started()
+  if @wait_deadline is some(deadline) and deadline <= now {
+    @wait_deadline = none
+    @has_given_up = true
+    has_started = true
+  }
+
   for name, deadline in @away {
     if deadline <= now { @awaited.remove(name) }
   }
@@ -282,23 +364,9 @@ pub fn Run.pass_time(edit self, now: MonotonicTime) {
   end_step_if_complete(edit @schedule, edit @losses, edit @awaited, @connected, @away, has_started)
 }
 
-// Stops waiting for `starting_workers`, unless the run is at step 1. Live workers are still
-// awaited.
-pub fn Run.give_up_waiting(edit self) {
-  claim @has_given_up == not (old @schedule).history.is_empty()
-  claim settles(old @schedule, old @losses, self)
-  claim keeps_workers(old self, self)
-  claim @is_full == old @is_full
-
-  if @schedule.history.is_empty() { return }
-
-  @has_given_up = true
-  end_step_if_complete(edit @schedule, edit @losses, edit @awaited, @connected, @away, true)
-}
-
 // This does nothing in a step that already has a loss, so that the rest of its reports are taken.
 pub fn Run.mark_full(edit self) {
-  claim @is_full == ((old @losses).count() == 0) and @has_given_up == old @has_given_up
+  claim @is_full == ((old @losses).count() == 0)
   claim identical(@schedule, old @schedule) and identical(@losses, old @losses)
   claim keeps_workers(old self, self)
 

@@ -15,8 +15,8 @@ const bo = Worker { name: "bo", session: 2 }
 const cy = Worker { name: "cy", session: 3 }
 
 fn run_with(workers: [Worker], starting_workers: WorkerCount = 1) -> Run {
-  var run = Run.new(Schedule.new(settings), starting_workers)
-  for worker in workers { run.join(worker) }
+  var run = Run.new(Schedule.new(settings), starting_workers, 10m)
+  for worker in workers { run.join(worker, dawn) }
   run
 }
 
@@ -42,7 +42,7 @@ test "only step 1 waits for the starting number of workers" {
   var run = run_with([ann], starting_workers: 2)
   run.report(ann, 1, 1.0)
   expect run.means() == []
-  run.join(bo)
+  run.join(bo, dawn)
   run.report(bo, 1, 3.0)
   run.leave(bo)
   run.report(ann, 2, 5.0)
@@ -65,7 +65,7 @@ test "a report that's sent again changes nothing, before or after its step ends"
   var run = run_with([ann, bo])
   run.report(ann, 1, 1.0)
   run.leave(ann)
-  run.join(ann)
+  run.join(ann, dawn)
   run.report(ann, 1, 100.0)
   run.report(bo, 1, 3.0)
   run.report(ann, 1, 100.0)
@@ -75,7 +75,7 @@ test "a report that's sent again changes nothing, before or after its step ends"
 test "a second session can't take a name, report under it or release it" {
   var run = run_with([ann])
   other = Worker { ..ann, session: 9 }
-  expect run.join(other) fails :name_taken
+  expect run.join(other, dawn) fails :name_taken
   expect run.report(other, 1, 1.0) fails :not_joined
   run.leave(other)
   expect run.is_connected(ann)
@@ -90,17 +90,23 @@ test "workers that reported and left count toward the limit, and may come back" 
   var run = run_with([ann, bo])
   run.report(bo, 1, 1.0)
   run.leave(bo)
-  for index in 2..max_workers { run.join(Worker { name: "worker-{index}", session: 0 }) }
-  expect run.join(cy) fails :too_many_workers
-  expect run.join(bo) succeeds
+  for index in 2..max_workers {
+    run.join(Worker { name: "worker-{index}", session: 0 }, dawn)
+  }
+
+  expect run.join(cy, dawn) fails :too_many_workers
+  expect run.join(bo, dawn) succeeds
 }
 
 test "a worker that's away keeps its place in a step that has no room for another" {
   var run = run_with([ann, bo])
   run.disconnect(bo, dawn)
-  for index in 2..max_workers { run.join(Worker { name: "worker-{index}", session: 0 }) }
-  expect run.join(cy) fails :too_many_workers
-  expect run.join(Worker { ..bo, session: 9 }) succeeds
+  for index in 2..max_workers {
+    run.join(Worker { name: "worker-{index}", session: 0 }, dawn)
+  }
+
+  expect run.join(cy, dawn) fails :too_many_workers
+  expect run.join(Worker { ..bo, session: 9 }, dawn) succeeds
 }
 
 test "each worker that's away has its own three seconds" {
@@ -113,6 +119,14 @@ test "each worker that's away has its own three seconds" {
   expect run.means() == [] and run.next_deadline() == dawn + 4s
   run.pass_time(dawn + 4s)
   expect run.means() == [1.0] and run.next_deadline() == MonotonicTime.distant_future()
+}
+
+test "a session that was refused isn't the last worker to go" {
+  var run = run_with([ann], starting_workers: 2)
+  run.report(ann, 1, 1.0)
+  run.disconnect(Worker { ..ann, session: 9 }, dawn)
+  run.time_out(bo)
+  expect run.is_connected(ann) and run.losses.count() == 1
 }
 
 test "a run that's short of memory finishes the step that it has begun, and takes no other" {
@@ -149,9 +163,12 @@ test "once the whole job has joined, step 1 waits only for those that are still 
   fates: Fates,
 ) {
   workers = List.filled_by(fates.size, i => Worker { name: "worker-{i}", session: 0 })
-  var run = Run.new(Schedule.new(settings), fates.size), report_count = 0
+
+  // ann stays throughout, or the job could go as a whole.
+  var run = run_with([ann], starting_workers: fates.size + 1), report_count = 1
+  run.report(ann, 1, 1.0)
   for index, (start, _) in fates {
-    run.join(workers[index])
+    run.join(workers[index], dawn)
     if start is :join_and_leave { run.leave(workers[index]) }
   }
 
@@ -167,13 +184,14 @@ test "once the whole job has joined, step 1 waits only for those that are still 
   }
 
   counts = run.schedule.history.map(step => step.worker_count)
-  expect counts == if report_count == 0 { [] } else { [report_count] }
+  expect counts == [report_count]
 }
 
 test "a worker that joins again doesn't stand in for one that hasn't come" {
-  var run = run_with([ann], starting_workers: 2)
+  var run = run_with([ann, bo], starting_workers: 3)
+  run.report(bo, 1, 1.0)
   run.leave(ann)
-  run.join(Worker { ..ann, session: 9 })
+  run.join(Worker { ..ann, session: 9 }, dawn)
   run.report(Worker { ..ann, session: 9 }, 1, 1.0)
   expect run.means() == []
 }
