@@ -153,15 +153,15 @@ pub spec fn is_last(run: Run, worker: Worker) -> Bool {
   run.is_connected(worker) and run.connected.size == 1
 }
 
+spec fn is_overdue(away: Map<Text, MonotonicTime>, name: Str, now: MonotonicTime) -> Bool {
+  away.get(name) is some(deadline) and deadline <= now
+}
+
 // Says that the workers whose time was up by `now` have left, and no others.
 pub spec fn drops_overdue(before: Run, after: Run, now: MonotonicTime) -> Bool {
   identical(after.connected, before.connected) and every name: Text {
     after.away.get(name)
-      == if before.away.get(name) is some(deadline) and now < deadline {
-        some(deadline)
-      } else {
-        none
-      }
+      == if is_overdue(before.away, name, now) { none } else { before.away.get(name) }
   }
 }
 
@@ -356,11 +356,7 @@ pub fn Run.pass_time(edit self, now: MonotonicTime) {
     has_started = true
   }
 
-  for name, deadline in @away {
-    if deadline <= now { @awaited.remove(name) }
-  }
-
-  @away.retain((_, deadline) => now < deadline)
+  remove_overdue(edit @away, edit @awaited, now)
   end_step_if_complete(edit @schedule, edit @losses, edit @awaited, @connected, @away, has_started)
 }
 
@@ -371,6 +367,27 @@ pub fn Run.mark_full(edit self) {
   claim keeps_workers(old self, self)
 
   if @losses.count() == 0 { @is_full = true }
+}
+
+fn remove_overdue(edit away: Map<Text, MonotonicTime>, edit awaited: Names, now: MonotonicTime) {
+  claim every name: Text {
+    if is_overdue(old away, name, now) {
+      not away.has(name) and not awaited.has(name)
+    } else {
+      away.get(name) == (old away).get(name) and awaited.has(name) == (old awaited).has(name)
+    }
+  }
+
+  for name, deadline in away {
+    invariant every other: Text {
+      awaited.has(other)
+        == ((old awaited).has(other) and (_rest.has(other) or not is_overdue(away, other, now)))
+    }
+
+    if deadline <= now { awaited.remove(name) }
+  }
+
+  away.retain((_, deadline) => now < deadline)
 }
 
 // This takes a Run's fields, since the Run's claims don't hold until it has returned.
@@ -386,5 +403,14 @@ fn end_step_if_complete(
 
   schedule.end_step(losses.mean(), losses.count())
   losses = Losses.new()
-  awaited = Names.of(connected.keys() + away.keys())
+  awaited = live_names(connected, away)
+}
+
+fn live_names(connected: Map<Text, u64>, away: Map<Text, MonotonicTime>) -> Names {
+  claim every name: Text { result.has(name) == (connected.has(name) or away.has(name)) }
+
+  var names = Names.of(connected.keys())
+  for name, _ in away { names.add(name) }
+
+  names
 }
