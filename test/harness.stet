@@ -35,19 +35,33 @@ pub fn start_server(port: net.Port, options: Str, memory: Setting) -> exec.Child
   server
 }
 
-// Returns the number of steps that ended.
-pub fn report_until_full(worker: net.Conn) -> Int {
-  worker.add("join ann\n")
-  var lines = streams.LineReader.new(1024), step = 1
+// ann reports from the open step until the history is full, or until the step `last`, which has to
+// end a batch. Returns the number of steps that have then ended.
+pub fn report_until_full(port: net.Port, open_step: Int = 1, last: Int? = none) -> Int {
+  worker = connect_and_send(port, "join ann\n")
+  var lines = streams.LineReader.new(1024), step = open_step
   while worker.next_line(edit lines) {
     if lines.line() == "error out_of_memory" { return step - 2 }
     if lines.line() != "rate {step} 1" { panic("wrong: {lines.line().utf8_lossy()}") }
+    if step - 1 == last { return step - 1 }
 
-    if step % batch_size == 1 { worker.add(reports_from(step)) }
+    if (step - open_step) % batch_size == 0 { worker.add(reports_from(step)) }
     step += 1
   }
 
   panic("the connection ended with no error")
+}
+
+// Reads the whole history of a run whose steps `report_until_full` reported.
+pub fn expect_history(port: net.Port, steps: Int) {
+  operator = connect_and_send(port, "history\n")
+  var lines = streams.LineReader.new(1024)
+  for step in 1..=steps {
+    expected = "step {step} rate 1 loss {-step} workers 1 improved"
+    if not operator.next_line(edit lines) or lines.line() != expected { panic("no {expected}") }
+  }
+
+  if not operator.next_line(edit lines) or lines.line() != "end" { panic("no end") }
 }
 
 // Reports go a batch at a time, which is much faster than waiting for each reply.

@@ -2,15 +2,15 @@
 import exec
 import net
 import settings
-import streams
 import tasks
 import ./harness {
-  batch_size, command_for, connect_and_send, expect_lines, join, read_line, report_until_full,
-  reports_from, save_run, with_server,
+  batch_size, command_for, connect_and_send, expect_history, expect_lines, join, read_line,
+  report_until_full, reports_from, save_run, with_server,
 }
 
 fn main() {
   port = settings.port("PORT") else panic("PORT isn't set")
+  check_restart_near_limit(port)
   check_longest_run(port)
   check_crowd_near_limit(port)
   check_saved_run_near_limit(port)
@@ -18,19 +18,19 @@ fn main() {
 
 // One worker reports until the history has used the memory that it may, and then all of it is read.
 fn check_longest_run(port: net.Port) {
-  with_server(port, "", "32M", () => {
-    steps = report_until_full(net.connect("127.0.0.1", port))
-    if steps < 100_000 { panic("only {steps} steps fit") }
+  with_server(port, "", "28M", () => {
+    steps = report_until_full(port)
+    if steps < 315_000 { panic("only {steps} steps fit") }
+    expect_history(port, steps)
+  })
+}
 
-    operator = net.connect("127.0.0.1", port)
-    operator.add("history\n")
-    var lines = streams.LineReader.new(1024)
-    for step in 1..=steps {
-      expected = "step {step} rate 1 loss {-step} workers 1 improved"
-      if not operator.next_line(edit lines) or lines.line() != expected { panic("no {expected}") }
-    }
-
-    if not operator.next_line(edit lines) or lines.line() != "end" { panic("no end") }
+// slow/full_runs.stet has the same run with every step synced.
+fn check_restart_near_limit(port: net.Port) {
+  save_run(port, "restarted", 255_000)
+  with_server(port, "--floor 1 --data restarted", "22M", () => {
+    steps = report_until_full(port, 255_001, last: 261_000)
+    if steps < 261_000 { panic("only {steps} steps fit after a restart") }
   })
 }
 
@@ -38,9 +38,7 @@ fn check_longest_run(port: net.Port) {
 // reports for each step, until there's room for the first report but not for the second.
 fn check_crowd_near_limit(port: net.Port) {
   var most_steps = 0
-  with_server(port, "", "20M", () => {
-    most_steps = report_until_full(net.connect("127.0.0.1", port))
-  })
+  with_server(port, "", "20M", () => { most_steps = report_until_full(port) })
 
   with_server(port, "", "20M", () => {
     ann = join(port, "ann")
