@@ -19,6 +19,7 @@ None.
 13. With `--window 1`, which is the default, each step is judged by exactly its own mean.
 14. With `--data`, stopping the server and its workers within 3 seconds of each other, in any order, never saves a step with only some of its losses.
 15. When the last connected worker goes, in any way, that ends no step. At once nobody is live, the open step's reports are dropped, and the wait for `--workers` begins again from no names.
+16. Before its memory is full, a restarted run gets as far as one with no restart, and a higher limit as far as a lower one, each to within 1%.
 
 ## Other rules that a user would notice
 - A step's rate is decided when the step before it ends, so the step's own losses only affect later rates.
@@ -53,5 +54,6 @@ None.
 - A worker that stops reading a long reply is dropped after `--timeout` too, with no error line.
 - A worker that closes its sending side while it waits has ended its connection, and gets no rate.
 - When memory runs short, a step that already has a loss is finished, unless its whole job goes. Every report for the next is refused until a restart, even if memory is freed sooner, and the history can still be read.
+- Memory is taken in large pieces, so a slightly higher limit may give no more steps. Open connections use the same memory, so a run with more of them is full sooner.
 - Once a shutdown has begun, every report is answered `error stopping`, unless it's refused for another reason. A worker that goes after that, or whose 3 seconds weren't yet up, still counts as live, so no step ends without it.
 - Anyone who can reach the port may join, or read the history. Nothing limits one client's share, so it can take every connection, or use enough memory that other connections are ended.

@@ -253,7 +253,7 @@ spec fn is_accounted_for(before: Run, request: Request, name: Str) -> Bool {
   }
 }
 
-// The history only grows, and its list may double with any step.
+// With any step the history may have to move, and then it needs room for a second copy.
 fn has_room(run: Run) -> Bool { memory.has_room_for(run.schedule.history.size) }
 
 fn status_of(run: Run) -> Status {

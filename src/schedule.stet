@@ -167,6 +167,7 @@ pub fn Schedule.end_step(edit self, loss: F64, worker_count: Size) {
 
   judged = judged_loss(@settings, @history, loss)
   outcome = @outcome_of(judged)
+  @history.reserve_exact(capacity_for(@open_step()) - @history.size)
   @history.push(Step { rate: @rate, loss, worker_count, outcome })
   match outcome {
     :warming => @count_after = @history.size
@@ -180,6 +181,18 @@ pub fn Schedule.end_step(edit self, loss: F64, worker_count: Size) {
     }
     :cooling | :stalled => {}
   }
+}
+
+// The room that the history takes for this many steps. It depends on nothing else, and little of it
+// is spare. A list that grew by itself might double, at sizes that depend on restarts and on the
+// memory limit, and so fill the run early.
+fn capacity_for(steps: Size) -> Int {
+  claim steps <= result <= steps + steps / 256
+
+  var increment = 1
+  while increment * 512 <= steps { increment *= 2 }
+
+  steps.round_up(increment)
 }
 
 // The average of the finite losses in the window that ends with `loss`. If that loss isn't finite,

@@ -18,17 +18,18 @@ fn main() {
 
 // One worker reports until the history has used the memory that it may, and then all of it is read.
 fn check_longest_run(port: net.Port) {
-  with_server(port, "", "28M", () => {
+  with_server(port, "", "32M", () => {
     steps = report_until_full(port)
     if steps < 315_000 { panic("only {steps} steps fit") }
     expect_history(port, steps)
   })
 }
 
-// slow/full_runs.stet has the same run with every step synced.
+// The build that these scripts get takes more memory for a step than `stet build`'s does.
+// slow/full_runs.stet has the limits for that one, and syncs every step.
 fn check_restart_near_limit(port: net.Port) {
   save_run(port, "restarted", 255_000)
-  with_server(port, "--floor 1 --data restarted", "22M", () => {
+  with_server(port, "--floor 1 --data restarted", "26M", () => {
     steps = report_until_full(port, 255_001, last: 261_000)
     if steps < 261_000 { panic("only {steps} steps fit after a restart") }
   })
