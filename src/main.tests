@@ -1019,6 +1019,30 @@ test "a worker's three seconds don't run out during a shutdown" with scenarios {
   })
 }
 
+test "what came in time still counts if the server is paused past a deadline" with scenarios {
+  is_stopped = each(false, true)
+  has_job_restarted = each(false, true)  // The deadline is then that of the wait for --workers.
+  with_job_at_step_2("--data runs/one --timeout 3s", () => {
+    close("bo")
+    if has_job_restarted {
+      close("ann")
+      expect send("ann", "join ann\n") == "rate 2 1\n"
+    }
+
+    expect send("ann", "report 2 6\n") == ""
+    scenarios.main_host().pause(4s)
+    if is_stopped {
+      send_sigterm()
+      expect receive("ann") == "error stopping\n"
+      start_job()
+      expect_job_completes_step_2()
+    } else {
+      expect write_bytes("bo", "join bo 2\n", 5s).bytes() == "rate 2 1\n"
+      expect_bo_completes_step_2()
+    }
+  })
+}
+
 test "a worker whose connection drops stays live, and can take its place again" with scenarios {
   time_away = each(10ms, 1s, 2880ms)
   with_job_at_step_2(scenario: () => {
