@@ -21,6 +21,10 @@ const max_names_shown = 10
 // The history is read a page at a time, so that an operator doesn't hold up the workers.
 pub const page_size = 256
 
+// If the server was paused across a deadline, joins that came in time may still be unread. So they
+// get this long to go first.
+const catch_up_time = 10ms
+
 pub shared port Owner = mailbox.Mailbox<Request, Reply>
 
 pub type Request =
@@ -83,7 +87,7 @@ pub fn keep_time() {
       continue
     }
 
-    if listener.is_draining() { return }
+    if tasks.sleep(catch_up_time) is not :woke or listener.is_stopping() { return }
     _ = mailbox.call(Owner, :pass_time(now)) catch _ { return }  // The server is stopping.
   }
 }
