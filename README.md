@@ -54,7 +54,7 @@ The server can't know whether a worker will come back, so it follows two rules.
 **When the last connected worker goes, in any way, that ends no step.** At once nobody is live, the open step's reports are dropped, and the wait for `--workers` begins again from no names. That wait is also over `--timeout` after the first new join, except at step 1. This needs no `--data`.
 
 The rules have limits:
-- The 3 seconds are fixed. A worker that takes longer to come back may find that its step has ended without its loss, and isn't told so.
+- The 3 seconds are fixed, and the others go on about 10 ms after them. A worker that takes longer to come back may find that its step has ended without its loss, and isn't told so.
 - They start when the server sees the connection end. If a worker's machine dies without closing it, the others wait for `--timeout`, and its name stays taken until then.
 - A job only counts as gone if there's a moment when none of its workers is connected. If they go more than 3 seconds apart, or one comes back before the last has gone, a step can end without those that are away for longer than that.
 - If every connection drops at once, even for a moment, the reports are dropped, and workers have to send them again. Only `--workers` then keeps the first one back from ending steps alone, so set it to the size of your job.
@@ -170,10 +170,13 @@ These are about the task that owns the schedule, for any options, any losses and
 - Once a step's rate is decided, no later report, join or departure changes it, and a request for it always gets it.
 - A join that's accepted gets the rate for the step that it names, or else for the open step. One at a step that the run hasn't reached is refused as `future_step`.
 - A step ends exactly when every live worker has reported it, at least one worker has, and the wait for `--workers` is over. When that wait is over is only tested.
+- No step ends without the loss of a worker that's connected, or that's within its 3 seconds, unless it timed out or was dropped with its whole job. The end of a connection never ends a step.
+- A worker whose connection ends, while another is connected, has exactly 3 seconds, and a join under its name isn't refused as taken or for lack of room. Once the task is told that they're up, it has left. Telling it the time, and which connections have ended or timed out, is only tested.
+- When the last connected worker goes, no step ends, nobody is live, no report is kept, and no name counts toward `--workers`. No step ends while nobody is connected.
 - A second report under one name changes no loss, and nor does a report for a step that has ended.
 - The same reports for a step give the same mean, to the last bit, in any order.
-- A join or a departure never drops another worker or changes a reported loss. A request that's refused changes nothing itself, but its connection is then closed, so its worker leaves.
-- A live worker's report for a step that the run has reached is refused only for lack of memory. Then nobody's loss has been taken for that step, and no more steps end. Telling when memory is short is only tested.
+- A join never drops another worker or changes a reported loss, and nor does a departure, except the last connected worker's. A request that's refused changes nothing itself, but its connection is then closed.
+- A connected worker's report for a step that the run has reached is refused only for lack of memory. Then nobody's loss has been taken for that step, and no more steps end. Telling when memory is short is only tested.
 - A step that has ended is never changed, and a page of the history holds the steps that were asked for.
 - No index or number goes out of range as that task answers a request.
 
@@ -191,12 +194,18 @@ The proofs stop there. They cover each request by itself, and say nothing of the
 - The options: their defaults, and that they reach the schedule. Their ranges are checked when the server starts.
 - The loop that hands each request to the one run, and each reply to its connection.
 - The protocol: reading commands, the error words, and writing rates, the status and the history, whose numbers read back exactly. Also that the history's pages join up, which steps it calls `cooling` and which `stalled`, and the counts and names in the status.
-- That a worker which disconnects, falls silent or stops reading stops being live, and that waiting workers are woken.
+- That a worker which disconnects leaves 3 seconds later, that one which falls silent or stops reading leaves at `--timeout`, and that waiting workers are woken.
 - That workers which drop out, come back and repeat their reports are told just what a plain model says, and that what concurrent workers are told fits some order of their calls in that model.
-- Shutdown, and that it ends no step by dropping workers.
+- Shutdown, and that it ends no step by dropping workers, even those that went up to 3 seconds before it, or if the server was paused in between.
 - That a restart gives the same rates and history as a run with none, and that a step which anyone was told of survives a kill, a power failure or a failing disk at any write.
-- That the wait for `--workers` lasts until so many different names have joined. Also when it runs out after a restart, and that it doesn't at step 1 or during a shutdown.
+- That the wait for `--workers` lasts until so many different names have joined. Also when it runs out, after a restart or once every worker has gone, and that it doesn't at step 1 or during a shutdown.
 - Refusing a start for changed options, a folder that's in use, damage or lack of memory, and leaving the saved run as it was.
 - That a run which was saved before `--window` existed still opens.
 - The built server restoring 100,000 steps, with the smallest window and the largest, and a run that filled its memory.
+- That a restarted run gets as far as one with no restart, and a higher memory limit as far as a lower one, to within 1%, for limits from 16M to 32M.
 - The built server with 10,000 workers and their heartbeats, with a full history and with no room for another connection.
+
+`stet test --scripts` runs all of those. One more check fills several saved runs with every step synced, and takes a few minutes:
+
+    stet build
+    PROGRAM=tmp/main PORT=7400 stet run slow/full_runs.stet
