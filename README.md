@@ -156,7 +156,7 @@ Any other reply is `error WORD`, and the server then closes the connection:
 | `future_step` | The run hasn't reached that step |
 | `timed_out` | The client was silent for `--timeout`, or for a minute if it hadn't joined |
 | `too_many_workers`, `busy` | The step already has 10,000 workers, or there's no room for another connection |
-| `out_of_memory` | The history is full, so the run takes no more steps. Each gigabyte of the machine's memory, or of `STET_MEMORY`, holds about ten million steps |
+| `out_of_memory` | The history is full, so the run takes no more steps. Each gigabyte of the machine's memory, or of `STET_MEMORY`, holds about twelve million steps |
 | `stopping` | The server is shutting down |
 
 ## What's proved
